@@ -1,0 +1,51 @@
+import math { pi }
+import ./vector { direction }
+
+// A plate a meter long, whose leading edge is at x.
+fn plate(x: F64, angle: F64) -> List<Vector> {
+  List.filled_by(
+    panel_count + 1,
+    i => Vector(x, 0.0) - direction(angle) * (F64(i) / F64(panel_count)),
+  )
+}
+
+// Tows a plate at 4 meters a second for 8 seconds, and also gives the mean force in the last one.
+fn towed(angle: F64) -> (Foil, Vector) {
+  var foil = Foil(:water, plate(0.0, angle)), force = Vector {}
+  for step in 1..=800 {
+    for push in foil.sweep(plate(0.04 * F64(step), angle), 0.01) {
+      if step > 700 { force += push.impulse }
+    }
+  }
+
+  (foil, force)
+}
+
+test "a plate that slides edgewise sheds nothing and feels nothing" {
+  (foil, force) = towed(0.0)
+  expect foil.wake.eddies.is_empty() and force.length() == 0.0
+}
+
+test "a tilted plate has the circulation and the lift of thin airfoil theory" {
+  angle = each(0.2, -0.2)
+  (foil, force) = towed(angle)
+  circulation = pi * 4.0 * angle.sin()
+  expect (F64(foil.wake.bound_spin) * unit_of_spin(:water) / circulation).is_near(1.0, 0.1)
+  expect (force.y / (density(:water) * 4.0 * circulation)).is_near(1.0, 0.1)
+}
+
+test "the first eddy of a stroke leaves from the trailing edge" {
+  var foil = Foil(:water, plate(0.0, 0.0))
+  _ = foil.sweep(plate(0.0, 0.05), 0.01)
+  [eddy] = foil.wake.eddies else panic("there should be one eddy")
+  expect eddy.position.distance_to(foil.trailing_edge()) < 0.05
+}
+
+test "the vortices that move the fluid balance too" (strokes: List<i8>, fluid: Fluid) {
+  var foil = Foil(fluid, plate(0.0, 0.0)), angle = 0.0
+  for stroke in strokes {
+    angle += F64(stroke) / 2000.0
+    _ = foil.sweep(plate(0.0, angle), 0.01)
+    expect foil.vortices().sum(vortex => vortex.circulation).abs() < 0.000001
+  }
+}
