@@ -9,9 +9,9 @@ const wave_count = 3
 const full_belly = 0.3
 
 // The mass of each wave, in kilograms.
-const mass = 1.8
+const mass = 2.3
 
-type Wave { depth: F64 = 0.0, speed: F64 = 0.0, load: F64 = 0.0 }
+type Wave { depth: F64 = 0.0, speed: F64 = 0.0 }
 
 pub type Cloth {
   waves: List<Wave>,
@@ -40,14 +40,10 @@ fn wave_shape(index: Int, share: F64) -> F64 { (F64(index + 1) * pi * share).sin
 pub fn Cloth.advance(edit self, loads: [Load], seconds: F64) {
   tension = @tension()
   for i, edit wave in @waves {
-    // The air that moves with the cloth outweighs it. Without this short lag, each would overreact
-    // to the other's last step.
     load = loads.sum(one => one.force * wave_shape(i, one.share))
-    wave.load += (load - wave.load) * min(seconds / 0.05, 1.0)
-
     curvature = F64((i + 1) * (i + 1))
     stiffness = (tension + 2.0 * curvature) * curvature
-    wave.speed += (wave.load / mass - stiffness * wave.depth - 9.0 * wave.speed) * seconds
+    wave.speed += (load / mass - stiffness * wave.depth - 9.0 * wave.speed) * seconds
     wave.depth += wave.speed * seconds
   }
 
@@ -63,5 +59,5 @@ pub fn Cloth.advance(edit self, loads: [Load], seconds: F64) {
 fn Cloth.tension(self) -> F64 {
   var stretch = -1.0
   for i, wave in @waves { stretch += (F64(i + 1) * wave.depth / full_belly).powi(2) }
-  if stretch > 0.0 { 150.0 * min(stretch, 8.0) } else { 7.0 * stretch }
+  if stretch > 0.0 { 220.0 * min(stretch, 5.0) } else { 7.0 * stretch }
 }

@@ -1,18 +1,21 @@
 // How eddies move the fluid around them, and so carry one another along.
 import math { tau }
 import ./vector { Vector }
-import ./wake { Fluid, Wake }
+import ./wake { Eddy, Fluid, Wake }
+
+// In meters, and wider than the bay.
+const widest_core = 500.0
 
 // The circulation of one unit of spin, in square meters a second.
 pub table unit_of_spin(fluid: Fluid) -> F64 {
-  :air   => 0.1
-  :water => 0.04
+  :air   => 0.3
+  :water => 0.08
 }
 
-// How fast the square of an eddy's core grows, in square meters a second.
+// How fast the square of a young eddy's core grows, in square meters a second.
 table spreading_rate(fluid: Fluid) -> F64 {
-  :air   => 0.12
-  :water => 0.04
+  :air   => 0.1
+  :water => 0.03
 }
 
 // A center of circulation, which is either an eddy or a part of the spin around a surface.
@@ -45,14 +48,16 @@ pub fn velocity_at(point: Vector, vortices: [Vortex]) -> Vector {
 pub fn carry(edit wake: Wake, vortices: [Vortex], seconds: F64) {
   claim wake.fluid == old wake.fluid and wake.bound_spin == old wake.bound_spin
 
-  growth = spreading_rate(wake.fluid) * seconds
   for i in 0..wake.eddies.size {
-    position = wake.eddies[i].position
-    core = wake.eddies[i].core
-    wake.move(
-      i,
-      position + velocity_at(position, vortices) * seconds,
-      (core * core + growth).sqrt(),
-    )
+    eddy = wake.eddies[i]
+    drift = velocity_at(eddy.position, vortices) * seconds
+    wake.move(i, eddy.position + drift, spread_core(eddy, seconds))
   }
+}
+
+// An eddy never loses spin. It fades by spreading ever faster, until it overlaps the opposite ones
+// and can merge with them.
+fn spread_core(eddy: Eddy, seconds: F64) -> F64 {
+  area = eddy.core * eddy.core
+  min((area + (spreading_rate(eddy.fluid) + 0.3 * area) * seconds).sqrt(), widest_core)
 }

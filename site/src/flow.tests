@@ -1,7 +1,7 @@
 // Two eddies of 2 square meters a second, a meter apart, after half a second.
 fn drifted_pair(second_spin: Int) -> (Vector, Vector) {
   var wake = Wake(:water)
-  wake.shed(50, Vector(0.0, 0.5), 0.01)
+  wake.shed(25, Vector(0.0, 0.5), 0.01)
   wake.shed(second_spin, Vector(0.0, -0.5), 0.01)
   for _ in 0..50 {
     vortices = vortices_of(wake)
@@ -17,13 +17,13 @@ test "positive spin is clockwise on the screen" {
 }
 
 test "opposite eddies travel side by side, at the textbook speed" {
-  (a, b) = drifted_pair(-50)
+  (a, b) = drifted_pair(-25)
   expect a.distance_to(Vector(1.0 / tau, 0.5)) < 0.003
   expect b.distance_to(Vector(1.0 / tau, -0.5)) < 0.003
 }
 
 test "like eddies circle each other" {
-  (a, b) = drifted_pair(50)
+  (a, b) = drifted_pair(25)
   expect a.distance_to(Vector(0.0, 0.5).turned(2.0 / tau)) < 0.003
   expect (a + b).length() < 0.000001
 }

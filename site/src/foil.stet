@@ -1,6 +1,6 @@
 // A thin surface in a fluid, which serves for both the sail and the rudder. It's cut into panels
-// that each hold a vortex. Their strengths keep the fluid from passing through, and whatever spin
-// that takes is paid for by shedding the opposite from the trailing edge.
+// that each hold a vortex. Their strengths keep the fluid from passing between them, and whatever
+// spin that takes is paid for by shedding the opposite from the trailing edge.
 import ./equations
 import ./flow { Vortex, unit_of_spin, velocity_at }
 import ./merging
@@ -10,117 +10,125 @@ import ./wake { Fluid, Wake }
 pub const panel_count = 8
 
 // Kilograms of fluid for each square meter of the picture. They're chosen for the feel of the boat.
-pub table density(fluid: Fluid) -> F64 {
-  :air   => 3.5
-  :water => 14.0
+table density(fluid: Fluid) -> F64 {
+  :air   => 4.5
+  :water => 24.0
 }
+
+// A surface drags a heavy lump of fluid with it. If it felt each push at once, the two would
+// overreact to each other's last step and shake the boat apart. So a push is spread over this time.
+const push_seconds = 0.05
 
 pub type Foil {
   pub readonly wake: Wake,
-  // The ends of the panels, from the leading edge to the trailing edge.
+  // The ends of the panels, from the pivot to the tip.
   pub readonly outline: List<Vector>,
   // The wake's bound spin, shared out among the panels.
-  bound: List<Vortex> = [],
+  bound: List<Vortex>,
+  pub readonly pushes: List<Push> = List.filled(panel_count, Push {}),
 }
 
-// What the fluid did to one panel in one step, in newton seconds.
-pub data Push { position: Vector, impulse: Vector }
+// The fluid's force on one panel, in newtons.
+pub data Push { position: Vector = Vector {}, force: Vector = Vector {} }
 
-// A panel has its vortex a quarter of the way along, and the flow is tested at three quarters.
-data Panel { center: Vector, probe: Vector, span: Vector, velocity: Vector }
+// The end of a panel. Its slip is how fast it moves through the flow of the eddies.
+data Joint { position: Vector, tangent: Vector, slip: Vector }
 
 pub fn Foil.new(fluid: Fluid, take outline: List<Vector>) -> Foil {
   claim result.wake.fluid == fluid
 
-  Foil { wake: Wake(fluid), outline }
+  Foil { wake: Wake(fluid), bound: panel_vortices(outline, _ => 0.0), outline }
 }
 
-pub fn Foil.trailing_edge(self) -> Vector { @outline[panel_count] }
+pub fn Foil.tip(self) -> Vector { @outline[panel_count] }
 
 // Everything that stirs this fluid.
 pub fn Foil.vortices(self) -> List<Vortex> { flow.vortices_of(@wake) + @bound }
 
-// Moves the surface to a new outline, and returns the fluid's push on each panel.
-pub fn Foil.sweep(edit self, take outline: List<Vector>, seconds: F64) -> List<Push> {
+// Moves the surface to a new outline, and works out the fluid's push on each panel.
+pub fn Foil.sweep(edit self, take outline: List<Vector>, seconds: F64) {
   claim @wake.fluid == old @wake.fluid
 
   vortices = @vortices()
   flow.carry(edit @wake, vortices, seconds)
   merging.merge_distant(edit @wake, outline[panel_count])
 
-  panels = panels_between(@outline, outline, seconds)
-  shed_from_edge(edit @wake, panels)
-  bound = share_bound_spin(@wake, panels)
-  pushes = pushes_on(panels, @wake, @bound, bound, seconds)
+  shed_from_trailing_edge(edit @wake, @outline, outline, seconds)
+  joints = joints_between(@outline, outline, @wake, seconds)
+  shares = strengths(panel_vortices(outline, _ => 1.0), joints[1..panel_count], @wake)
+  bound = panel_vortices(outline, i => shares[i])
+  for i, force in forces_per_density(joints, @bound, bound, seconds) {
+    eased = @pushes[i].force.toward(force * density(@wake.fluid), seconds / push_seconds)
+    @pushes[i] = Push { position: bound[i].position, force: eased }
+  }
+
   @bound = bound
   @outline = outline
-  pushes
 }
 
-fn panels_between(before: [Vector], after: [Vector], seconds: F64) -> List<Panel> {
-  List.filled_by(panel_count, i => {
-    probe = after[i].toward(after[i + 1], 0.75)
-    Panel {
-      center: after[i].toward(after[i + 1], 0.25),
-      probe,
-      span: after[i + 1] - after[i],
-      velocity: (probe - before[i].toward(before[i + 1], 0.75)) / seconds,
-    }
+fn panel_vortices(outline: [Vector], circulation_of: fn(Int) -> F64) -> List<Vortex> {
+  List.filled_by(panel_count, i => Vortex {
+    position: outline[i].toward(outline[i + 1], 0.5),
+    circulation: circulation_of(i),
+    core: 0.4 * outline[i].distance_to(outline[i + 1]),
   })
 }
 
-fn Panel.vortex(self, circulation: F64) -> Vortex {
-  Vortex { position: @center, circulation, core: 0.4 * @span.length() }
+fn joints_between(before: [Vector], after: [Vector], wake: Wake, seconds: F64) -> List<Joint> {
+  eddies = flow.vortices_of(wake)
+  List.filled_by(panel_count + 1, i => Joint {
+    position: after[i],
+    tangent: after[min(i + 1, panel_count)] - after[max(i - 1, 0)],
+    slip: (after[i] - before[i]) / seconds - velocity_at(after[i], eddies),
+  })
 }
 
 // Finds the eddy that would let the flow leave the edge smoothly, and sheds its whole units. The
 // fraction stays on the surface until it has grown to a unit.
-fn shed_from_edge(edit wake: Wake, panels: [Panel]) {
-  last = panels[panel_count - 1]
-  newborn = Vortex { ..last.vortex(1.0), position: last.center + last.span }
-  unknowns = panels.map(panel => panel.vortex(1.0)) + [newborn]
-  units = strengths(unknowns, panels, wake)[panel_count] / unit_of_spin(wake.fluid)
-  spin = units.trunc().to_int() else panic("the flow is no longer finite")
+fn shed_from_trailing_edge(edit wake: Wake, before: [Vector], after: [Vector], seconds: F64) {
+  var joints = joints_between(before, after, wake, seconds)
+  if is_moving_tip_first(joints) { joints.reverse() }
+
+  edge = joints[panel_count].position
+  span = edge - joints[panel_count - 1].position
+  newborn = Vortex { position: edge + span * 0.5, circulation: 1.0, core: 0.4 * span.length() }
+  owed = strengths(panel_vortices(after, _ => 1.0) + [newborn], joints[1..], wake)[panel_count]
+  spin = (owed / unit_of_spin(wake.fluid)).trunc().to_int() else panic("the flow isn't finite")
   wake.shed(spin, newborn.position, newborn.core)
 }
 
-// The total is fixed by the wake, so the last panel is left to leak the fraction that wasn't shed.
-fn share_bound_spin(wake: Wake, panels: [Panel]) -> List<Vortex> {
-  shares = strengths(panels.map(panel => panel.vortex(1.0)), panels[..panel_count - 1], wake)
-  List.filled_by(panel_count, i => panels[i].vortex(shares[i]))
+// When a surface goes backward through the fluid, it's the edge at the pivot that trails.
+fn is_moving_tip_first(joints: [Joint]) -> Bool {
+  chord = joints[panel_count].position - joints[0].position
+  speed = joints.sum(joint => joint.slip.dot(chord)) / (chord.length() * F64(joints.size))
+  speed > 0.2
 }
 
-// The circulations that add up to the wake's bound spin, and let nothing through the sealed panels.
-fn strengths(unknowns: [Vortex], sealed: [Panel], wake: Wake) -> List<F64> {
-  eddies = flow.vortices_of(wake)
-  var rows = sealed.map(panel => {
-    leak = panel.span.cross(panel.velocity - velocity_at(panel.probe, eddies))
-    unknowns.map(unknown => panel.span.cross(velocity_at(panel.probe, [unknown]))) + [leak]
+// The circulations that add up to the wake's bound spin, and let nothing through the sealed joints.
+fn strengths(unknowns: [Vortex], sealed: [Joint], wake: Wake) -> List<F64> {
+  var rows = sealed.map(joint => {
+    effects = unknowns.map(unknown => joint.tangent.cross(velocity_at(joint.position, [unknown])))
+    effects + [joint.tangent.cross(joint.slip)]
   })
 
   rows.push(List.filled(unknowns.size, 1.0) + [F64(wake.bound_spin) * unit_of_spin(wake.fluid)])
   equations.solve(rows)
 }
 
-// A panel is pushed by the flow past its vortex, and by any change in the spin that's ahead of it.
-fn pushes_on(
-  panels: [Panel],
-  wake: Wake,
+// A panel is pushed by the flow past its vortex, and by any change in the spin that lies between it
+// and the leading edge.
+fn forces_per_density(
+  joints: [Joint],
   before: [Vortex],
   after: [Vortex],
   seconds: F64,
-) -> List<Push> {
-  eddies = flow.vortices_of(wake)
-  var pushes = List<Push>(), change = 0.0
-  for i, panel in panels {
-    change += after[i].circulation - (before.get(i)?.circulation else 0.0)
-    slip = panel.velocity - velocity_at(panel.center, eddies)
-    swept = slip * (after[i].circulation * seconds) - panel.span * change
-    pushes.push(Push {
-      position: panel.center,
-      impulse: swept.quarter_turned() * density(wake.fluid),
-    })
-  }
-
-  pushes
+) -> List<Vector> {
+  changes = List.filled_by(panel_count, i => after[i].circulation - before[i].circulation)
+  shed_at_pivot = if is_moving_tip_first(joints) { changes.sum() } else { 0.0 }
+  List.filled_by(panel_count, i => {
+    change = changes[..i].sum() + changes[i] / 2.0 - shed_at_pivot
+    slip = joints[i].slip.toward(joints[i + 1].slip, 0.5)
+    span = joints[i + 1].position - joints[i].position
+    (slip * after[i].circulation - span * (change / seconds)).quarter_turned()
+  })
 }

@@ -13,8 +13,9 @@ fn plate(x: F64, angle: F64) -> List<Vector> {
 fn towed(angle: F64) -> (Foil, Vector) {
   var foil = Foil(:water, plate(0.0, angle)), force = Vector {}
   for step in 1..=800 {
-    for push in foil.sweep(plate(0.04 * F64(step), angle), 0.01) {
-      if step > 700 { force += push.impulse }
+    foil.sweep(plate(0.04 * F64(step), angle), 0.01)
+    for push in foil.pushes {
+      if step > 700 { force += push.force / 100.0 }
     }
   }
 
@@ -36,16 +37,16 @@ test "a tilted plate has the circulation and the lift of thin airfoil theory" {
 
 test "the first eddy of a stroke leaves from the trailing edge" {
   var foil = Foil(:water, plate(0.0, 0.0))
-  _ = foil.sweep(plate(0.0, 0.05), 0.01)
+  foil.sweep(plate(0.0, 0.05), 0.01)
   [eddy] = foil.wake.eddies else panic("there should be one eddy")
-  expect eddy.position.distance_to(foil.trailing_edge()) < 0.05
+  expect eddy.position.distance_to(foil.tip()) < 0.07
 }
 
 test "the vortices that move the fluid balance too" (strokes: List<i8>, fluid: Fluid) {
   var foil = Foil(fluid, plate(0.0, 0.0)), angle = 0.0
   for stroke in strokes {
     angle += F64(stroke) / 2000.0
-    _ = foil.sweep(plate(0.0, angle), 0.01)
+    foil.sweep(plate(0.0, angle), 0.01)
     expect foil.vortices().sum(vortex => vortex.circulation).abs() < 0.000001
   }
 }

@@ -2,14 +2,15 @@
 import ./vector { Vector }
 import ./wake { Eddy, Wake, max_eddies }
 
-// In meters from the trailing edge.
-const merging_distance = 1.0
+// In meters from the edge at the tip of the surface.
+const merging_distance = 0.6
 
 // With this many eddies, the closest distant pair merges however far apart it is.
 const crowded = max_eddies - 20
 
+// An old eddy counts too, once most of its spin has spread that far.
 fn is_distant(eddy: Eddy, edge: Vector) -> Bool {
-  eddy.position.distance_to(edge) > merging_distance
+  eddy.position.distance_to(edge).hypot(eddy.core) > merging_distance
 }
 
 // Merges the pair of distant eddies that's most ready to, if any is.

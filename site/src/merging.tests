@@ -11,9 +11,9 @@ expect after_merging([(2, 5.0), (3, 5.0), (4, 5.0)]) == [5, 4]
 
 test "neighbors merge only if both are distant" {
   expect after_merging([(2, 0.5), (3, 0.52)]) == [2, 3]
-  expect after_merging([(2, 0.99), (3, 1.01)]) == [2, 3]
-  expect after_merging([(2, 1.01), (3, 0.99)]) == [2, 3]
-  expect after_merging([(2, 1.01), (3, 1.03)]) == [5]
+  expect after_merging([(2, 0.59), (3, 0.61)]) == [2, 3]
+  expect after_merging([(2, 0.61), (3, 0.59)]) == [2, 3]
+  expect after_merging([(2, 0.61), (3, 0.63)]) == [5]
 }
 
 test "a wider gap is bridged further away" {

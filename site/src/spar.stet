@@ -5,11 +5,11 @@ import ./vector { Vector, direction, wrap_angle }
 // A pivot is in meters ahead of the middle of the boat, and a top speed is in radians a second.
 pub table Part | label: Str | pivot: F64 | length: F64 | top_speed: F64 {
   sail         | "Sail"     | 1.0        | 2.4         | 2.6
-  rudder       | "Rudder"   | -1.95      | 1.15        | 5.0
+  rudder       | "Rudder"   | -1.95      | 1.15        | 3.8
 }
 
 // The rudder meets the transom here. The mast has no stays, so the boom can go right around.
-pub const rudder_stop = pi * 75.0 / 180.0
+pub const rudder_stop = pi * 73.8 / 180.0
 
 // The angle is 0 when the spar points astern, and grows as its tip swings to starboard.
 pub data Spar { part: Part, angle: F64 = 0.0, speed: F64 = 0.0 }
