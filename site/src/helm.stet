@@ -1,0 +1,102 @@
+// What the sailor's hands are doing, and so where the sail and the rudder are being pulled.
+import math { pi }
+import ./boat { Boat }
+import ./camera { Camera }
+import ./spar { Part }
+import ./vector { Vector, wrap_angle }
+
+// These are in radians to either side of the aim.
+const key_sweep = 0.9
+const rocking_sweep = 0.55
+
+// A spar that's let go is pulled only this far at a time, so that it drifts back gently.
+const slack_pull = 0.16
+
+// Keys go by their place on the keyboard, whatever letters it has.
+table Key             | code: Str    | part: Part | side: F64 {
+  sail_to_port        | "KeyA"       | :sail      | -1.0
+  sail_to_starboard   | "KeyD"       | :sail      | 1.0
+  rudder_to_port      | "ArrowLeft"  | :rudder    | -1.0
+  rudder_to_starboard | "ArrowRight" | :rudder    | 1.0
+}
+
+// The aim is the angle that a spar rests at or rocks about, in degrees to starboard of astern. The
+// tempo is in strokes a minute, where there and back is two strokes.
+pub data Rhythm { is_rocking: Bool, tempo: Int, aim: Int = 0, strokes: F64 = 0.0 }
+
+data Grip { pointer: Int, part: Part, pixel: Vector }
+
+pub type Helm { sail: Rhythm, rudder: Rhythm, grips: List<Grip> = [], keys: List<Key> = [] }
+
+pub fn Helm.new(is_rocking: Bool) -> Helm {
+  Helm { sail: Rhythm { is_rocking, tempo: 35 }, rudder: Rhythm { is_rocking, tempo: 60 } }
+}
+
+pub fn Helm.rhythm(self, part: Part) -> edit Rhythm {
+  if part == :sail { @sail } else { @rudder }
+}
+
+pub fn Helm.is_gripped(self, part: Part) -> Bool { @grips.any(grip => grip.part == part) }
+
+// The nearest part that no pointer has hold of, so a second finger always gets the other one.
+pub fn Helm.part_to_grip(self, point: Vector, boat: Boat) -> Part? {
+  free = Part.all.filter(part => not @is_gripped(part))
+  free.min_by(part => boat.spar(part).distance_to(boat.hull.to_boat(point)))
+}
+
+pub fn Helm.grip(edit self, pointer: Int, pixel: Vector, boat: Boat, camera: Camera) {
+  @release(pointer)
+  part = @part_to_grip(camera.to_world(pixel), boat) else return
+  @grips.push(Grip { pointer, part, pixel })
+  @rhythm(part).is_rocking = false
+}
+
+pub fn Helm.drag(edit self, pointer: Int, pixel: Vector) {
+  for edit grip in @grips {
+    if grip.pointer == pointer { grip.pixel = pixel }
+  }
+}
+
+pub fn Helm.release(edit self, pointer: Int) { @grips.retain(grip => grip.pointer != pointer) }
+
+// Returns false if the key isn't one of the helm's.
+pub fn Helm.press_key(edit self, code: Str) -> Bool {
+  key = Key.all.first_where(known => known.code == code) else return false
+  if not @keys.has(key) { @keys.push(key) }
+  @rhythm(key.part).is_rocking = false
+  true
+}
+
+pub fn Helm.release_key(edit self, code: Str) { @keys.retain(key => key.code != code) }
+
+pub fn Helm.release_all(edit self) {
+  @grips.clear()
+  @keys.clear()
+}
+
+pub fn Helm.keep_time(edit self, seconds: F64) {
+  for part in Part.all {
+    edit rhythm = @rhythm(part)
+    rhythm.strokes = if rhythm.is_rocking {
+      rhythm.strokes + F64(rhythm.tempo) * seconds / 60.0
+    } else {
+      0.0
+    }
+  }
+}
+
+// The angle that a part is pulled toward. A pointer comes first, and then the latest key.
+pub fn Helm.pull(self, part: Part, boat: Boat, camera: Camera) -> F64 {
+  spar = boat.spar(part)
+  rhythm = @rhythm(part)
+  aim = F64(rhythm.aim).to_radians()
+  if @grips.first_where(held => held.part == part) is some(grip) {
+    spar.angle_toward(boat.hull.to_boat(camera.to_world(grip.pixel)))
+  } else if @keys.last_where(held => held.part == part) is some(key) {
+    aim + key.side * key_sweep
+  } else if rhythm.is_rocking {
+    aim + rocking_sweep * (pi * rhythm.strokes).sin()
+  } else {
+    spar.angle + wrap_angle(aim - spar.angle).clamp(-slack_pull, slack_pull)
+  }
+}
