@@ -1,0 +1,59 @@
+// The page's state, and everything that the player can do to it.
+import ./helm { Helm }
+import ./scene { Scene }
+import ./spar { Part }
+import ./vector { Vector }
+
+// A hidden tab gets no frames, so a longer gap than this many seconds counts as this many.
+const longest_frame = 0.05
+
+pub var scene = Scene(Vector(1200.0, 800.0))
+
+// The sailor is already fidgeting when the page opens, unless the player has asked for less motion.
+pub var helm = Helm(not Window.matches_media("(prefers-reduced-motion: reduce)"))
+
+var hovered_pixel: Vector? = none
+
+pub fn advance(seconds: F64) { @scene.advance(edit @helm, min(seconds, longest_frame)) }
+
+pub fn resize(size: Vector) { @scene.camera.size = size }
+
+pub fn grip(event: PointerEvent) {
+  if event.button != 0 { return }
+  @helm.grip(event.id, Vector(event.x, event.y), @scene.boat, @scene.camera)
+}
+
+pub fn move_pointer(event: PointerEvent) {
+  @helm.drag(event.id, Vector(event.x, event.y))
+  @hovered_pixel = if event.touch { none } else { Vector(event.x, event.y) }
+}
+
+pub fn release(event: PointerEvent) { @helm.release(event.id) }
+
+pub fn stop_hovering() { @hovered_pixel = none }
+
+// The parts that are held, or else the one that a press would take.
+pub fn lit_parts() -> List<Part> {
+  held = Part.all.filter(part => @helm.is_gripped(part))
+  if not held.is_empty() { return held }
+  pixel = @hovered_pixel else return []
+  nearest = @helm.part_to_grip(@scene.camera.to_world(pixel), @scene.boat) else return []
+  [nearest]
+}
+
+pub fn press_key(event: KeyEvent) {
+  // A Mac doesn't report keys that are let go while Command is down.
+  if event.meta { @helm.release_all() }
+  if event.ctrl or event.alt or event.meta { return }
+  if @helm.press_key(event.code) { event.prevent_default() }
+}
+
+pub fn release_key(event: KeyEvent) { @helm.release_key(event.code) }
+
+// A key that's let go in another window is never reported.
+task let_go_on_leaving {
+  loop {
+    await Window.wait_for(["blur"])
+    @helm.release_all()
+  }
+}

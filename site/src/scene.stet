@@ -1,0 +1,25 @@
+// Everything that moves, and the order in which it moves.
+import ./boat { Boat, longest_step }
+import ./camera { Camera, focus }
+import ./helm { Helm }
+import ./hull { Hull }
+import ./vector { Vector }
+
+pub data Scene { boat: Boat, camera: Camera }
+
+pub fn Scene.new(screen_size: Vector) -> Scene {
+  hull = Hull { heading: -0.6 }
+  Scene { boat: Boat(hull), camera: Camera { center: focus(hull), size: screen_size } }
+}
+
+pub fn Scene.advance(edit self, edit helm: Helm, seconds: F64) {
+  steps = (seconds / longest_step).ceil().to_int_clamped()
+  for _ in 0..steps {
+    step_seconds = seconds / F64(steps)
+    helm.keep_time(step_seconds)
+    (sail, rudder) = (helm.pull(:sail, @boat, @camera), helm.pull(:rudder, @boat, @camera))
+    @boat.step(sail, rudder, step_seconds)
+  }
+
+  @camera.follow(@boat.hull, seconds)
+}
