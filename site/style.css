@@ -4,11 +4,19 @@
 
 :root {
   --font-heading: "Iowan Old Style", "Palatino Linotype", Palatino, Georgia, serif;
+  --faint: #b5c9cf;
 }
 
+/* The canvas fills the window, and everything else floats around its edges. */
 main {
   position: relative;
+  display: grid;
+  grid-template:
+    "title title chart" 1fr
+    "sail buttons rudder" auto / 18.5rem 1fr 18.5rem;
+  gap: 0.75rem;
   height: 100dvh;
+  padding: 1rem;
   overflow: hidden;
   background: #07222f;
   color: #f3efe4;
@@ -16,8 +24,10 @@ main {
 
 #bay {
   position: absolute;
+  inset: 0;
   width: 100%;
   height: 100%;
+  outline: none;
   cursor: grab;
   touch-action: none;
   user-select: none;
@@ -25,10 +35,45 @@ main {
 
 #bay:active { cursor: grabbing }
 
+.glass {
+  position: relative;
+  border: 1px solid rgb(255 255 255 / 0.13);
+  border-radius: 0.75rem;
+  background: rgb(5 24 34 / 0.8);
+}
+
 main > header {
-  position: absolute;
-  inset: 1rem auto auto 1.25rem;
+  position: relative;
+  grid-area: title;
+  text-shadow: 0 1px 8px #04161f;
   pointer-events: none;
 }
 
-h1 { margin: 0; font-size: 1.7rem; font-style: italic; font-weight: 400 }
+h1 { margin: 0; font-size: 1.9rem; font-style: italic; font-weight: 400 }
+
+#sail { grid-area: sail }
+#rudder { grid-area: rudder }
+
+.buttons { grid-area: buttons; align-self: end; display: flex; flex-wrap: wrap; justify-content: center; gap: 0.4rem }
+.buttons button { font-size: 0.82rem }
+.buttons button:hover { border-color: var(--faint) }
+.buttons [aria-pressed="true"] { background: #f2c55c; color: #07222f }
+
+@media (max-width: 700px), (max-height: 520px) {
+  main { grid-template-columns: 11.8rem 1fr 11.8rem; gap: 0.35rem; padding: 0.4rem }
+  main > header { padding: 0.3rem }
+  h1 { font-size: 1.25rem }
+  .buttons button { padding-inline: 0.6rem }
+}
+
+/* On a narrow screen, the panels go below the canvas. */
+@media (max-width: 700px) and (orientation: portrait) {
+  main {
+    grid-template:
+      "title title chart" 1fr
+      "buttons buttons buttons" auto
+      "sail rudder rudder" auto / calc(50% - 0.175rem) 1fr 6.5rem;
+  }
+
+  #bay { grid-row-end: 3 }
+}

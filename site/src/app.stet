@@ -1,3 +1,4 @@
+import ./panel { Panel }
 import ./play
 import ./stage { Stage }
 
@@ -7,5 +8,16 @@ view Page() {
     <header>
       <h1>"Rocking a Becalmed Boat"</h1>
     </header>
+    <Panel part={:sail}/>
+    <Panel part={:rudder}/>
+    <div class="buttons">
+      <button class="glass" aria-pressed={play.shows_spin} on.click={play.toggle_spin()}>
+        "Show spin"
+      </button>
+      <button class="glass" on.click={play.toggle_pause()}>
+        if play.is_paused { "Resume" } else { "Pause" }
+      </button>
+      <button class="glass" on.click={play.start_over()}>"Start over"</button>
+    </div>
   </main>
 }

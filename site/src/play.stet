@@ -12,9 +12,30 @@ pub var scene = Scene(Vector(1200.0, 800.0))
 // The sailor is already fidgeting when the page opens, unless the player has asked for less motion.
 pub var helm = Helm(not Window.matches_media("(prefers-reduced-motion: reduce)"))
 
+pub var is_paused = false
+pub var shows_spin = false
 var hovered_pixel: Vector? = none
 
-pub fn advance(seconds: F64) { @scene.advance(edit @helm, min(seconds, longest_frame)) }
+pub fn advance(seconds: F64) {
+  if not @is_paused { @scene.advance(edit @helm, min(seconds, longest_frame)) }
+}
+
+pub fn start_over() {
+  @scene = Scene(@scene.camera.size)
+  @helm = Helm(false)
+  @is_paused = false
+}
+
+pub fn toggle_pause() { @is_paused = not @is_paused }
+pub fn toggle_spin() { @shows_spin = not @shows_spin }
+
+pub fn set_rocking(part: Part, is_rocking: Bool) { @helm.rhythm(part).is_rocking = is_rocking }
+pub fn set_aim(part: Part, degrees: Int) { @helm.rhythm(part).aim = degrees }
+
+pub fn set_tempo(part: Part, tempo: Int) {
+  @helm.rhythm(part).tempo = tempo
+  set_rocking(part, true)
+}
 
 pub fn resize(size: Vector) { @scene.camera.size = size }
 

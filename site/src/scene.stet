@@ -3,13 +3,22 @@ import ./boat { Boat, longest_step }
 import ./camera { Camera, focus }
 import ./helm { Helm }
 import ./hull { Hull }
+import ./mist { Mist }
+import ./pollen { Pollen }
 import ./vector { Vector }
 
-pub data Scene { boat: Boat, camera: Camera }
+pub data Scene { boat: Boat, camera: Camera, mist: Mist, pollen: Pollen }
 
 pub fn Scene.new(screen_size: Vector) -> Scene {
   hull = Hull { heading: -0.6 }
-  Scene { boat: Boat(hull), camera: Camera { center: focus(hull), size: screen_size } }
+  boat = Boat(hull)
+  camera = Camera { center: focus(hull), size: screen_size }
+  Scene {
+    mist: Mist(camera, boat.air.tip()),
+    pollen: Pollen(camera, boat.water.tip()),
+    boat,
+    camera,
+  }
 }
 
 pub fn Scene.advance(edit self, edit helm: Helm, seconds: F64) {
@@ -22,4 +31,6 @@ pub fn Scene.advance(edit self, edit helm: Helm, seconds: F64) {
   }
 
   @camera.follow(@boat.hull, seconds)
+  @mist.advance(@boat.air.vortices(), @boat.air.tip(), @camera, seconds)
+  @pollen.advance(@boat.water.vortices(), @boat.water.tip(), @camera, seconds)
 }

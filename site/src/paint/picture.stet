@@ -5,24 +5,38 @@ import ../spar { Part }
 import ../vector { Vector }
 import ./dinghy
 import ./shapes { Pen }
+import ./spin
+import ./tracers
 import ./water
 
-pub fn paint(pen: Pen, scene: Scene, lit_parts: [Part]) {
+pub fn paint(pen: Pen, haze_pen: Pen, scene: Scene, lit_parts: [Part], shows_spin: Bool) {
   measure_in_meters(pen, scene)
   water.paint_water(pen, scene.camera)
   dinghy.paint_below(pen, scene.boat)
+  tracers.paint_pollen(pen, scene.pollen)
   dinghy.paint_hull(pen, scene.boat)
+  paint_mist(pen, haze_pen, scene)
   dinghy.paint_rig(pen, scene.boat)
   for part in Part.all {
     dinghy.paint_handle(pen, scene.boat, scene.boat.spar(part), lit_parts.has(part))
+    if shows_spin { spin.paint_spin(pen, scene.boat.foil(part)) }
   }
 }
 
+fn paint_mist(pen: Pen, haze_pen: Pen, scene: Scene) {
+  (corner, size) = (scene.camera.to_world(Vector {}), scene.camera.reach() * 2.0)
+  measure_in_meters(haze_pen, scene)
+  haze_pen.clear_rect(corner.x - 1.0, corner.y - 1.0, size.x + 2.0, size.y + 2.0)
+  tracers.paint_haze(haze_pen, scene.mist)
+  pen.draw_image(haze_pen.canvas, corner.x, corner.y, size.x, size.y)
+  tracers.paint_threads(pen, scene.mist)
+}
+
 fn measure_in_meters(pen: Pen, scene: Scene) {
-  sharpness = F64(pen.canvas.width) / scene.camera.size.x
-  scale = scene.camera.pixels_per_meter() * sharpness
-  origin = scene.camera.to_screen(Vector {}) * sharpness
-  pen.set_transform(scale, 0, 0, scale, origin.x, origin.y)
+  (corner, size) = (scene.camera.to_world(Vector {}), scene.camera.reach() * 2.0)
+  pen.reset_transform()
+  pen.scale(F64(pen.canvas.width) / size.x, F64(pen.canvas.height) / size.y)
+  pen.translate(-corner.x, -corner.y)
   pen.line_cap = :round
   pen.line_join = :round
 }

@@ -65,3 +65,15 @@ pub fn placed(pen: Pen, origin: Vector, angle: F64, draw: fn()) {
   draw()
   pen.restore()
 }
+
+// Browsers round or refuse a tiny font, so this scales down an ordinary one.
+pub fn write(pen: Pen, text: Str, center: Vector, height: F64, color: Str) {
+  placed(pen, center, 0.0, () => {
+    pen.scale(height / 16.0, height / 16.0)
+    pen.font = "600 16px system-ui, sans-serif"
+    pen.text_align = :center
+    pen.text_baseline = :middle
+    pen.fill_style = color
+    pen.fill_text(text, 0, 1)
+  })
+}
