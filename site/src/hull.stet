@@ -1,8 +1,15 @@
 // The hull is a rigid body. Its centerboard lets it slide ahead far more easily than sideways.
+import ./bay
 import ./vector { Vector }
 
 const mass = 170.0
 const moment_of_inertia = 400.0
+
+// The hull is taken to be everything within a meter of its keel, which runs this far each way.
+const half_keel = 1.5
+
+// How hard the shore pushes back, in newtons for each meter of overlap.
+const shore_stiffness = 9000.0
 
 pub data Hull {
   position: Vector = Vector {},
@@ -18,12 +25,17 @@ pub fn Hull.to_boat(self, point: Vector) -> Vector { (point - @position).turned(
 // The speed ahead in meters a second, which is negative when the boat goes backward.
 pub fn Hull.headway(self) -> F64 { @velocity.turned(-@heading).x }
 
+pub fn Hull.nearest_on_keel(self, point: Vector) -> Vector {
+  @to_world(Vector(@to_boat(point).x.clamp(-half_keel, half_keel), 0.0))
+}
+
 pub fn Hull.push(edit self, point: Vector, impulse: Vector) {
   @velocity += impulse / mass
   @turn_rate += (point - @position).cross(impulse) / moment_of_inertia
 }
 
 pub fn Hull.glide(edit self, seconds: F64) {
+  @fend_off(seconds)
   own = @velocity.turned(-@heading)
   ahead = slowed(own.x, 0.12, seconds)
   sideways = slowed(own.y, 3.0, seconds)
@@ -31,6 +43,16 @@ pub fn Hull.glide(edit self, seconds: F64) {
   @turn_rate = slowed(@turn_rate, 0.5, seconds)
   @position += @velocity * seconds
   @heading += @turn_rate * seconds
+}
+
+// Sand pushes much less on a boat that's leaving, so that the boat doesn't bounce.
+fn Hull.fend_off(edit self, seconds: F64) {
+  for x in [-half_keel, 0.0, half_keel] {
+    point = @to_world(Vector(x, 0.0))
+    way_out = bay.way_clear(point, 1.0)
+    firmness = if way_out.dot(@velocity) < 0.0 { 1.0 } else { 0.1 }
+    @push(point, way_out * (shore_stiffness * firmness * seconds))
+  }
 }
 
 // Drag climbs steeply with speed, as it does once a hull starts to make waves.

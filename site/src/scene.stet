@@ -3,11 +3,12 @@ import ./boat { Boat, longest_step }
 import ./camera { Camera, focus }
 import ./helm { Helm }
 import ./hull { Hull }
+import ./lilies { Lily }
 import ./mist { Mist }
 import ./pollen { Pollen }
 import ./vector { Vector }
 
-pub data Scene { boat: Boat, camera: Camera, mist: Mist, pollen: Pollen }
+pub data Scene { boat: Boat, camera: Camera, mist: Mist, pollen: Pollen, lilies: List<Lily> }
 
 pub fn Scene.new(screen_size: Vector) -> Scene {
   hull = Hull { heading: -0.6 }
@@ -16,6 +17,7 @@ pub fn Scene.new(screen_size: Vector) -> Scene {
   Scene {
     mist: Mist(camera, boat.air.tip()),
     pollen: Pollen(camera, boat.water.tip()),
+    lilies: lilies.plant(),
     boat,
     camera,
   }
@@ -32,5 +34,7 @@ pub fn Scene.advance(edit self, edit helm: Helm, seconds: F64) {
 
   @camera.follow(@boat.hull, seconds)
   @mist.advance(@boat.air.vortices(), @boat.air.tip(), @camera, seconds)
-  @pollen.advance(@boat.water.vortices(), @boat.water.tip(), @camera, seconds)
+  currents = @boat.water.vortices()
+  @pollen.advance(currents, @boat.water.tip(), @camera, seconds)
+  for edit lily in @lilies { lily.advance(currents, @boat.hull, seconds) }
 }

@@ -5,6 +5,7 @@ import ../spar { Part }
 import ../vector { Vector }
 import ./dinghy
 import ./shapes { Pen }
+import ./shore
 import ./spin
 import ./tracers
 import ./water
@@ -12,8 +13,14 @@ import ./water
 pub fn paint(pen: Pen, haze_pen: Pen, scene: Scene, lit_parts: [Part], shows_spin: Bool) {
   measure_in_meters(pen, scene)
   water.paint_water(pen, scene.camera)
+  shore.paint_shallows(pen, scene.camera)
   dinghy.paint_below(pen, scene.boat)
   tracers.paint_pollen(pen, scene.pollen)
+  for lily in scene.lilies {
+    if scene.camera.sees(lily.position, 0.5) { shore.paint_lily(pen, lily) }
+  }
+
+  shore.paint_land(pen, scene.camera)
   dinghy.paint_hull(pen, scene.boat)
   paint_mist(pen, haze_pen, scene)
   dinghy.paint_rig(pen, scene.boat)

@@ -1,0 +1,28 @@
+// The shape of the bay, and how its shore and its jetty fend things off.
+import math { tau }
+import ./vector { Vector, direction }
+
+// The jetty runs due east from the western shore to this point.
+pub const jetty_end = Vector(-15.0, 0.0)
+pub const jetty_width = 1.4
+
+// How far the waterline is from the middle of the bay, in meters.
+fn shore_radius(angle: F64) -> F64 {
+  19.0 + 2.6 * (2.0 * angle + 1.0).sin() + 1.1 * (5.0 * angle).sin() + 0.3 * (13.0 * angle).sin()
+}
+
+pub fn shore_point(angle: F64, inland: F64) -> Vector {
+  direction(angle) * (shore_radius(angle) + inland)
+}
+
+pub fn contour(inland: F64) -> List<Vector> {
+  List.filled_by(240, i => shore_point(tau * F64(i) / 240.0, inland))
+}
+
+// How a floating disc would have to move to be clear of the shore and the jetty.
+pub fn way_clear(center: Vector, radius: F64) -> Vector {
+  aground = max(center.length() + radius - shore_radius(center.angle()), 0.0)
+  from_jetty = center - Vector(min(center.x, jetty_end.x), jetty_end.y)
+  against_jetty = max(radius + jetty_width / 2.0 - from_jetty.length(), 0.0)
+  direction(from_jetty.angle()) * against_jetty - direction(center.angle()) * aground
+}
