@@ -51,6 +51,10 @@ main > header {
 
 h1 { margin: 0; font-size: 1.9rem; font-style: italic; font-weight: 400 }
 
+main > header p { max-width: 27rem; margin: 0.3rem 0 0 }
+.errand { font-size: 1.05rem }
+.errand strong { color: #f2c55c }
+
 #sail { grid-area: sail }
 #rudder { grid-area: rudder }
 
@@ -63,6 +67,7 @@ h1 { margin: 0; font-size: 1.9rem; font-style: italic; font-weight: 400 }
   main { grid-template-columns: 11.8rem 1fr 11.8rem; gap: 0.35rem; padding: 0.4rem }
   main > header { padding: 0.3rem }
   h1 { font-size: 1.25rem }
+  .errand { font-size: 0.85rem }
   .buttons button { padding-inline: 0.6rem }
 }
 
@@ -77,3 +82,7 @@ h1 { margin: 0; font-size: 1.9rem; font-style: italic; font-weight: 400 }
 
   #bay { grid-row-end: 3 }
 }
+
+dialog h2 { font-size: 1.5rem; font-style: italic; font-weight: 400 }
+
+.toasts { --toasts-inset: 11.5rem 1rem auto auto }

@@ -97,3 +97,49 @@ test "Show spin puts a white token on the sail" {
   wait(100ms)
   expect tab.color_at(css("#bay"), 460.0, 415.0).b == 255
 }
+
+test "the chart and the errand show where the boat and the hat are" {
+  tab = open_calm_bay()
+  expect tab.texts(css(".errand")) == ["Fetch your hat, 8 m to starboard."]
+  expect tab.texts(css(".chart figcaption")) == ["Becalmed"]
+  expect tab.attribute(css(".chart circle:first-of-type"), "cx") == "7.5"
+  expect tab.attribute(css(".chart circle:first-of-type"), "cy") == "-1.5"
+}
+
+test "someone who steers by the page's directions fetches everything and gets home" {
+  set_time_limit(300s)
+  tab = open_bay()
+  tab.resize(400, 500)
+  tab.type("Rudder tempo", "100")
+  var seconds = 0, errands = Set<Text>()
+  while not tab.is_visible("Keep drifting") and seconds < 150 {
+    errand = tab.texts(css(".errand"))[0]
+    errands.add("{errand.cut(',').0} {tab.count(css(".chart circle"))}")
+    aim = if errand.contains("ahead") { 0 } else if errand.contains("port") { -25 } else { 25 }
+    tab.type("Rudder aim", "{aim}")
+    wait(1s)
+    seconds += 1
+  }
+
+  expect errands == Set.of([
+    "Fetch your hat 3",
+    "Fetch the bottle 2",
+    "Fetch the rubber duck 1",
+    "Head home to the jetty 0",
+  ])
+  [time, distance, pops] = tab.texts(css("dialog dd")) else panic("there should be three figures")
+  (minutes, rest) = time.cut(':')
+  expect (60 * (minutes.to_int() else 0) + (rest?.to_int() else 0) - seconds).abs() <= 1
+
+  // The course is 49 meters by straight lines, less the reach at each turn. Each of the sail's 35
+  // strokes a minute pops it.
+  expect 40 <= (distance.cut(' ').0.to_int() else 0) <= 60
+  expect ((pops.to_int() else 0) - seconds * 35 / 60).abs() <= 2
+
+  tab.click("Keep drifting")
+  wait(1s)
+  expect tab.texts(css(".errand")) == ["You're home, and the bay is yours to stir."]
+  expect not tab.is_visible("Keep drifting")
+  tab.click("Start over")
+  expect tab.count(css(".chart circle")) == 3
+}

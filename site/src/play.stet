@@ -1,4 +1,5 @@
 // The page's state, and everything that the player can do to it.
+import widgets/toasts
 import ./helm { Helm }
 import ./scene { Scene }
 import ./spar { Part }
@@ -12,18 +13,34 @@ pub var scene = Scene(Vector(1200.0, 800.0))
 // The sailor is already fidgeting when the page opens, unless the player has asked for less motion.
 pub var helm = Helm(not Window.matches_media("(prefers-reduced-motion: reduce)"))
 
+pub type Dialog = homecoming | help
+
+pub var open_dialog: Dialog? = none
 pub var is_paused = false
 pub var shows_spin = false
 var hovered_pixel: Vector? = none
 
 pub fn advance(seconds: F64) {
-  if not @is_paused { @scene.advance(edit @helm, min(seconds, longest_frame)) }
+  if @is_paused or @open_dialog is not none { return }
+  news = @scene.advance(edit @helm, min(seconds, longest_frame)) else return
+  match news {
+    :fetched(thing) => toasts.show(thing.remark, kind: :success)
+    :home => show_dialog(:homecoming)
+  }
 }
+
+pub fn show_dialog(dialog: Dialog) {
+  @open_dialog = dialog
+  @helm.release_all()
+}
+
+pub fn close_dialog() { @open_dialog = none }
 
 pub fn start_over() {
   @scene = Scene(@scene.camera.size)
   @helm = Helm(false)
   @is_paused = false
+  close_dialog()
 }
 
 pub fn toggle_pause() { @is_paused = not @is_paused }

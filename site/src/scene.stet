@@ -7,8 +7,16 @@ import ./lilies { Lily }
 import ./mist { Mist }
 import ./pollen { Pollen }
 import ./vector { Vector }
+import ./voyage { News, Voyage }
 
-pub data Scene { boat: Boat, camera: Camera, mist: Mist, pollen: Pollen, lilies: List<Lily> }
+pub data Scene {
+  boat: Boat,
+  camera: Camera,
+  mist: Mist,
+  pollen: Pollen,
+  lilies: List<Lily>,
+  voyage: Voyage,
+}
 
 pub fn Scene.new(screen_size: Vector) -> Scene {
   hull = Hull { heading: -0.6 }
@@ -18,12 +26,13 @@ pub fn Scene.new(screen_size: Vector) -> Scene {
     mist: Mist(camera, boat.air.tip()),
     pollen: Pollen(camera, boat.water.tip()),
     lilies: lilies.plant(),
+    voyage: Voyage(hull.position),
     boat,
     camera,
   }
 }
 
-pub fn Scene.advance(edit self, edit helm: Helm, seconds: F64) {
+pub fn Scene.advance(edit self, edit helm: Helm, seconds: F64) -> News? {
   steps = (seconds / longest_step).ceil().to_int_clamped()
   for _ in 0..steps {
     step_seconds = seconds / F64(steps)
@@ -37,4 +46,5 @@ pub fn Scene.advance(edit self, edit helm: Helm, seconds: F64) {
   currents = @boat.water.vortices()
   @pollen.advance(currents, @boat.water.tip(), @camera, seconds)
   for edit lily in @lilies { lily.advance(currents, @boat.hull, seconds) }
+  @voyage.advance(@boat.hull, currents, seconds)
 }

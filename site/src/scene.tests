@@ -4,7 +4,7 @@ import ./speck { Speck }
 
 fn after(seconds: Int, take helm: Helm) -> Scene {
   var scene = Scene(Vector(900.0, 900.0))
-  for _ in 0..seconds * 20 { scene.advance(edit helm, 0.05) }
+  for _ in 0..seconds * 20 { _ = scene.advance(edit helm, 0.05) }
   scene
 }
 
@@ -20,7 +20,7 @@ test "mist moves with the air, and pollen with the water" {
   is_sail = each(true, false)
   var helm = Helm(false), scene = Scene(Vector(900.0, 900.0))
   _ = helm.press_key(if is_sail { "KeyA" } else { "ArrowLeft" })
-  for _ in 0..5 { scene.advance(edit helm, 0.05) }
+  for _ in 0..5 { _ = scene.advance(edit helm, 0.05) }
   pollen_speed = scene.pollen.grains.map(grain => grain.speck.velocity.length()).max() else 0.0
   mist_speed = scene.mist.wisps
       .flat_map(wisp => wisp.specks.map(speck => speck.velocity.length()))

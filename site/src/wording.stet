@@ -1,4 +1,6 @@
 // How the page puts its figures into words.
+import ./vector { Vector }
+import ./voyage { Voyage }
 
 pub fn signed(spin: Int) -> Text {
   if spin > 0 { "+{spin}" } else if spin < 0 { "−{-spin}" } else { "0" }
@@ -11,4 +13,32 @@ pub fn aim_text(degrees: Int) -> Text {
     1..=179 => "{degrees}° starboard"
     else => "{-degrees}° port"
   }
+}
+
+pub fn speed_text(meters_a_second: F64) -> Text {
+  knots = meters_a_second * 3600.0 / 1852.0
+  if knots.abs() < 0.05 { return "Becalmed" }
+  "{knots.abs().to_fixed(1)} knots {if knots > 0.0 { "ahead" } else { "astern" }}"
+}
+
+pub fn clock_text(seconds: F64) -> Text {
+  whole = seconds.floor().to_int_clamped()
+  "{whole / 60}:{(whole % 60).zero_pad(2)}"
+}
+
+pub fn errand_text(voyage: Voyage) -> Text {
+  if voyage.adrift.first() is some(next) { return "Fetch {next.thing.label}" }
+  if voyage.is_home {
+    "You're home, and the bay is yours to stir."
+  } else {
+    "Head home to the jetty"
+  }
+}
+
+// The point is in the boat's frame.
+pub fn bearing_text(point: Vector) -> Text {
+  degrees = point.angle().to_degrees()
+  side = if degrees > 0.0 { "to starboard" } else { "to port" }
+  way = if degrees.abs() < 12.0 { "ahead" } else if degrees.abs() > 150.0 { "astern" } else { side }
+  "{point.length().to_fixed(0)} m {way}"
 }

@@ -7,6 +7,7 @@ import ./dinghy
 import ./shapes { Pen }
 import ./shore
 import ./spin
+import ./things
 import ./tracers
 import ./water
 
@@ -20,8 +21,10 @@ pub fn paint(pen: Pen, haze_pen: Pen, scene: Scene, lit_parts: [Part], shows_spi
     if scene.camera.sees(lily.position, 0.5) { shore.paint_lily(pen, lily) }
   }
 
+  things.paint_adrift(pen, scene.voyage, scene.boat.hull)
   shore.paint_land(pen, scene.camera)
   dinghy.paint_hull(pen, scene.boat)
+  things.paint_aboard(pen, scene.voyage, scene.boat.hull)
   paint_mist(pen, haze_pen, scene)
   dinghy.paint_rig(pen, scene.boat)
   for part in Part.all {

@@ -1,0 +1,17 @@
+.chart {
+  grid-area: chart;
+  place-self: start end;
+  width: min(100%, 10rem, 26vmin);
+  margin: 0;
+  padding: 0.4rem;
+  pointer-events: none;
+}
+
+svg { display: block; width: 100% }
+.waterline { fill: #14505e; stroke: #a39674; stroke-width: 0.4 }
+.jetty { stroke: #c98d4e; stroke-width: 1.4 }
+.track { fill: none; stroke: rgb(255 255 255 / 0.55); stroke-width: 0.3 }
+circle { fill: #f2c55c }
+path { fill: #fff }
+
+figcaption { margin: 0; color: var(--faint); font-size: clamp(0.62rem, 2vmin, 0.8rem); text-align: center; white-space: nowrap }

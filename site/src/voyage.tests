@@ -1,0 +1,24 @@
+fn visit(edit voyage: Voyage, position: Vector) -> News? {
+  voyage.advance(Hull { position, velocity: Vector(3.0, 4.0) }, [], 2.0)
+}
+
+test "things can be fetched in any order, once each, and only then does the jetty count" {
+  var voyage = Voyage(Vector {})
+  expect visit(edit voyage, bay.jetty_end) is none
+  expect visit(edit voyage, Thing.duck.start) == :fetched(:duck)
+  expect visit(edit voyage, Thing.duck.start) is none
+  expect voyage.goal() == Thing.hat.start and voyage.is_aboard(:duck) and not voyage.is_aboard(:hat)
+  expect visit(edit voyage, Thing.hat.start + Vector(0.0, 1.6)) is none
+  expect visit(edit voyage, Thing.hat.start + Vector(0.0, 1.4)) == :fetched(:hat)
+  expect visit(edit voyage, Thing.bottle.start) == :fetched(:bottle)
+  expect voyage.goal() == bay.jetty_end
+  expect visit(edit voyage, bay.jetty_end) == :home
+  expect visit(edit voyage, bay.jetty_end) is none
+  expect voyage.seconds == 14.0 and voyage.meters == 70.0
+}
+
+test "the track keeps only its latest points" {
+  var voyage = Voyage(Vector {})
+  for i in 1..=700 { _ = visit(edit voyage, Vector(F64(i), 0.0)) }
+  expect voyage.track.size == 600 and voyage.track[0].x == 101.0
+}
