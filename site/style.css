@@ -51,7 +51,8 @@ main > header {
 
 h1 { margin: 0; font-size: 1.9rem; font-style: italic; font-weight: 400 }
 
-main > header p { max-width: 27rem; margin: 0.3rem 0 0 }
+main > header p { max-width: 32rem; margin: 0.3rem 0 0 }
+.hint { color: #d5e1e3; font-size: 0.9rem }
 .errand { font-size: 1.05rem }
 .errand strong { color: #f2c55c }
 
@@ -61,13 +62,13 @@ main > header p { max-width: 27rem; margin: 0.3rem 0 0 }
 .buttons { grid-area: buttons; align-self: end; display: flex; flex-wrap: wrap; justify-content: center; gap: 0.4rem }
 .buttons button { font-size: 0.82rem }
 .buttons button:hover { border-color: var(--faint) }
-.buttons [aria-pressed="true"] { background: #f2c55c; color: #07222f }
+.buttons .lit, .buttons [aria-pressed="true"] { background: #f2c55c; color: #07222f }
 
 @media (max-width: 700px), (max-height: 520px) {
   main { grid-template-columns: 11.8rem 1fr 11.8rem; gap: 0.35rem; padding: 0.4rem }
   main > header { padding: 0.3rem }
   h1 { font-size: 1.25rem }
-  .errand { font-size: 0.85rem }
+  .hint, .errand { font-size: 0.8rem }
   .buttons button { padding-inline: 0.6rem }
 }
 
@@ -83,6 +84,6 @@ main > header p { max-width: 27rem; margin: 0.3rem 0 0 }
   #bay { grid-row-end: 3 }
 }
 
-dialog h2 { font-size: 1.5rem; font-style: italic; font-weight: 400 }
+dialog h2 { outline: none; font-size: 1.5rem; font-style: italic; font-weight: 400 }
 
 .toasts { --toasts-inset: 11.5rem 1rem auto auto }

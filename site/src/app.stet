@@ -1,31 +1,35 @@
 import widgets/toasts { ToastList }
 import ./chart { Chart }
-import ./dialogs { Homecoming }
+import ./commands { Buttons, run_shortcut }
+import ./dialogs { Help, Homecoming }
 import ./panel { Panel }
 import ./play
 import ./stage { Stage }
 import ./wording { bearing_text, errand_text }
 
 view Page() {
-  <main class="dark" on.keydown={play.press_key(event)} on.keyup={play.release_key(event)}>
+  <main
+    class="dark"
+    on.keydown={
+      play.press_key(event)
+      run_shortcut(event)
+    }
+    on.keyup={play.release_key(event)}
+  >
     <Stage/>
     <header>
       <h1>"Rocking a Becalmed Boat"</h1>
+      <p class="hint">
+        "There's no wind, so make your own. Drag the sail or the rudder to and fro."
+      </p>
       <Errand/>
     </header>
     <Chart/>
     <Panel part={:sail}/>
     <Panel part={:rudder}/>
-    <div class="buttons">
-      <button class="glass" aria-pressed={play.shows_spin} on.click={play.toggle_spin()}>
-        "Show spin"
-      </button>
-      <button class="glass" on.click={play.toggle_pause()}>
-        if play.is_paused { "Resume" } else { "Pause" }
-      </button>
-      <button class="glass" on.click={play.start_over()}>"Start over"</button>
-    </div>
+    <Buttons/>
     if play.open_dialog == :homecoming { <Homecoming/> }
+    if play.open_dialog == :help { <Help/> }
     <ToastList/>
   </main>
 }

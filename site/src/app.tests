@@ -1,30 +1,7 @@
-import test_tabs { BrowserTab, css, open_blank_tab, open_tab, wait }
+import test_tabs { css, open_blank_tab, wait }
+import ./tabs { is_stirred, ledger, open_bay, open_calm_bay }
 
 with test_tabs
-
-// In a window of 900 by 900, a meter is 60 pixels. The boat begins with its mast at 539, 389 and
-// its rudder's pivot at 393, 489.
-fn open_bay() -> BrowserTab {
-  tab = open_tab("/")
-  tab.resize(900, 900)
-  tab.set_frame_rate(20)
-  wait(100ms)
-  tab
-}
-
-fn open_calm_bay() -> BrowserTab {
-  tab = open_bay()
-  tab.click("Start over")
-  wait(100ms)
-  tab
-}
-
-// The counterclockwise eddies, the clockwise ones, the spin on the surface, and the total.
-fn ledger(tab: BrowserTab, part: Str) -> List<Int> {
-  tab.texts(css("#{part} dd")).map(text => text.replace("−", "-").to_int() else panic("not whole"))
-}
-
-fn is_stirred(tab: BrowserTab, part: Str) -> Bool { ledger(tab, part).any(spin => spin.abs() > 15) }
 
 test "the page opens on a wooden boat in blue water" {
   tab = open_bay()

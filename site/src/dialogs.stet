@@ -1,4 +1,6 @@
 import widgets/dialog { Dialog }
+import widgets/shortcuts
+import ./commands
 import ./play
 import ./wording { clock_text }
 
@@ -13,6 +15,35 @@ pub view Homecoming() {
     <div class="row">
       <button class="primary" on.click={play.close_dialog()}>"Keep drifting"</button>
       <button on.click={play.start_over()}>"Sail again"</button>
+    </div>
+  </Dialog>
+}
+
+pub view Help() {
+  <Dialog aria-label="How to sail" on.close={play.close_dialog()}>
+    <h2 tabindex="-1" autofocus>"How to sail with no wind"</h2>
+    <p>
+      "Drag near the sail or the rudder to swing it, or use a finger for each. On a keyboard, "
+      <kbd>"A"</kbd> " and " <kbd>"D"</kbd> " swing the sail, and "
+      <kbd>"←"</kbd> " and " <kbd>"→"</kbd> " the rudder."
+    </p>
+    <ul>
+      <li><strong>"Forward: "</strong>"swing either one from side to side."</li>
+      <li><strong>"Around: "</strong>"waggle the rudder on the side that you want to turn to."</li>
+      <li><strong>"Backward: "</strong>"lead the sail out over the bow, and flap it there."</li>
+    </ul>
+    <p>
+      "Each switch keeps up a rhythm for you, at its tempo and about its aim, until you take hold. "
+      "Facing the bow, port is left and starboard is right."
+    </p>
+    <p>
+      "Mist traces the sail's eddies, and pollen the rudder's. Every eddy leaves the opposite spin "
+      "around the surface that shed it, so each panel's figures add up to 0. "
+      <em>"Show spin"</em> " marks the eddies, solid in the air and hollow in the water."
+    </p>
+    <shortcuts.Sheet commands={commands.commands}/>
+    <div class="row">
+      <button class="primary" on.click={play.close_dialog()}>"Back to the boat"</button>
     </div>
   </Dialog>
 }

@@ -1,4 +1,5 @@
 import math { pi }
+import ./cloth { Cloth, Load }
 import ./vector { direction }
 
 // A plate a meter long, whose leading edge is at x.
@@ -49,4 +50,23 @@ test "the vortices that move the fluid balance too" (strokes: List<i8>, fluid: F
     foil.sweep(plate(0.0, angle), 0.01)
     expect foil.vortices().sum(vortex => vortex.circulation).abs() < 0.000001
   }
+}
+
+test "a pair of eddies that drifts into a still sail pops it, if it comes at the belly" {
+  (side, pops) = each((1, 1), (-1, 0))
+  outline = plate(0.0, 0.0).map(point => point * 2.4)
+  var foil = Foil(:air, outline), sail = Cloth()
+
+  // An ordinary stroke sheds about this much.
+  foil.wake.shed(-40 * side, Vector(-1.9, 2.0 * F64(side)), 0.2)
+  foil.wake.shed(40 * side, Vector(-0.5, 2.0 * F64(side)), 0.2)
+  for _ in 0..200 {
+    foil.sweep(outline, 0.01)
+    sail.advance(
+      foil.pushes.map(push => Load { share: -push.position.x / 2.4, force: push.force.y }),
+      0.01,
+    )
+  }
+
+  expect sail.pops == pops
 }

@@ -15,7 +15,7 @@ pub fn paint_spin(pen: Pen, foil: Foil) {
     if eddy.spin.abs() == 1 {
       paint_token(pen, eddy.fluid, eddy.position, 0.04, color, "")
     } else {
-      radius = 0.11 + 0.035 * F64(eddy.spin.abs()).sqrt()
+      radius = 0.11 + 0.028 * F64(eddy.spin.abs()).sqrt()
       paint_token(pen, eddy.fluid, eddy.position, radius, color, signed(eddy.spin))
     }
   }
@@ -29,5 +29,7 @@ fn paint_token(pen: Pen, fluid: Fluid, center: Vector, radius: F64, color: Str, 
   (ground, figure) = if fluid == :air { (color, ink) } else { (ink, color) }
   disc(pen, center, radius, ground)
   ring(pen, center, radius, 0.02, color)
-  if not label.is_empty() { write(pen, label, center, radius * 0.95, figure) }
+  if not label.is_empty() {
+    write(pen, label, center, radius * (if label.char_count() > 2 { 0.7 } else { 1.0 }), figure)
+  }
 }

@@ -1,0 +1,122 @@
+// The player's hands on the page.
+import test_tabs { BrowserTab, css, wait }
+import ./tabs { is_stirred, ledger, open_bay, open_calm_bay }
+
+with test_tabs
+
+// How far east of its start the chart shows the boat.
+fn meters_east(tab: BrowserTab) -> F64 {
+  transform = tab.attribute(css(".chart path"), "transform") else panic("there's no boat")
+  transform.replace("translate(", "").cut(' ').0.to_float() else panic("there's no position")
+}
+
+test "dragging the sail to starboard sheds clockwise eddies, and draws it there" {
+  tab = open_calm_bay()
+  tab.point_at(css("#bay"), 480.0, 430.0)
+  tab.pointer_down()
+  tab.point_at(css("#bay"), 539.0, 600.0)
+  wait(300ms)
+  expect ledger(tab, "sail")[1] > 50 and not is_stirred(tab, "rudder")
+  wait(700ms)
+
+  // The handle that's held is white.
+  expect tab.color_at(css("#bay"), 539.0, 530.0).r > 200
+}
+
+test "taking hold of a part stops only its own rocking" {
+  tab = open_bay()
+  tab.point_at(css("#bay"), 330.0, 540.0)
+  tab.pointer_down()
+  expect tab.is_checked("Keep flapping") and not tab.is_checked("Keep waggling")
+  tab.press("d")
+  expect not tab.is_checked("Keep flapping")
+}
+
+test "two fingers work both parts at once, unless the touch is interrupted" {
+  is_interrupted = each(false, true)
+  tab = open_calm_bay()
+  tab.click("Pause")
+  tab.finger_down(css("#bay"), 600.0, 500.0, finger: 1)
+  tab.finger_down(css("#bay"), 393.0, 600.0, finger: 2)
+  if is_interrupted { tab.cancel_touch() }
+  tab.press("p")
+  wait(400ms)
+  expect is_stirred(tab, "sail") != is_interrupted and is_stirred(tab, "rudder") != is_interrupted
+}
+
+test "tapping either pair of keys in turn drives the boat ahead" {
+  keys = each(["a", "d"], ["left", "right"])
+  tab = open_calm_bay()
+  for stroke in 0..8 {
+    tab.key_down(keys[stroke % 2])
+    wait(600ms)
+    tab.key_up(keys[stroke % 2])
+  }
+
+  expect tab.has_text(css(".chart"), "knots ahead") and meters_east(tab) > 1.0
+}
+
+test "flapping over the bow goes backward, as the help says" {
+  tab = open_calm_bay()
+  tab.type("Sail aim", "180")
+  tab.type("Sail tempo", "70")
+  wait(10s)
+  expect tab.has_text(css(".chart"), "knots astern") and meters_east(tab) < -0.5
+}
+
+test "a key isn't left stuck by a dialog or by leaving the page" {
+  is_by_dialog = each(true, false)
+  tab = open_calm_bay()
+  tab.press("p")
+  tab.key_down("a")
+  if is_by_dialog {
+    tab.click("Help")
+    tab.click("Back to the boat")
+  } else {
+    tab.hide()
+    tab.show()
+  }
+
+  tab.press("p")
+  wait(400ms)
+  expect tab.is_visible("Pause") and not is_stirred(tab, "sail")
+}
+
+test "the arrows move a slider that has the focus, but return to the rudder after a click" {
+  tab = open_calm_bay()
+  tab.press_in("Sail aim", "right")
+  expect tab.is_visible("5° starboard")
+  tab.click("Sail aim")
+  tab.key_down("right")
+  wait(400ms)
+  expect tab.value("Sail aim") == "5" and is_stirred(tab, "rudder")
+}
+
+test "the bay waits while the help is open" {
+  tab = open_bay()
+  tab.press("?")
+  before = ledger(tab, "sail")
+  wait(500ms)
+  expect tab.is_visible("How to sail with no wind") and ledger(tab, "sail") == before
+  tab.press("escape")
+  wait(500ms)
+  expect ledger(tab, "sail") != before
+}
+
+test "everything fits on a phone, either way up" {
+  (width, height) = each((360, 640), (740, 360))
+  tab = open_bay()
+  tab.resize(width, height)
+  for box in tab.bounding_boxes(css(".glass")) {
+    expect box.x + box.width <= F64(width) and box.y + box.height <= F64(height)
+  }
+
+  expect not tab.overflows_horizontally(css("#rudder"))
+}
+
+test "random clicks and keys break nothing" {
+  set_time_limit(120s)
+  tab = open_bay()
+  tab.resize(400, 600)
+  tab.run_random_steps(40)
+}

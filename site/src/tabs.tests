@@ -1,0 +1,28 @@
+// What the page tests share.
+import test_tabs { BrowserTab, css, open_tab, wait }
+
+// In a window of 900 by 900, a meter is 60 pixels. The boat begins with its mast at 539, 389 and
+// its rudder's pivot at 393, 489.
+pub fn open_bay() -> BrowserTab {
+  tab = open_tab("/")
+  tab.resize(900, 900)
+  tab.set_frame_rate(20)
+  wait(100ms)
+  tab
+}
+
+pub fn open_calm_bay() -> BrowserTab {
+  tab = open_bay()
+  tab.click("Start over")
+  wait(100ms)
+  tab
+}
+
+// The counterclockwise eddies, the clockwise ones, the spin on the surface, and the total.
+pub fn ledger(tab: BrowserTab, part: Str) -> List<Int> {
+  tab.texts(css("#{part} dd")).map(text => text.replace("−", "-").to_int() else panic("not whole"))
+}
+
+pub fn is_stirred(tab: BrowserTab, part: Str) -> Bool {
+  ledger(tab, part).any(spin => spin.abs() > 15)
+}
