@@ -45,11 +45,24 @@ main {
 main > header {
   position: relative;
   grid-area: title;
+  isolation: isolate;
   text-shadow: 0 1px 8px #04161f;
   pointer-events: none;
 }
 
-h1 { margin: 0; font-size: 1.9rem; font-style: italic; font-weight: 400 }
+/* A soft shadow keeps the words readable over sand, mist and lilies. */
+main > header::before {
+  content: "";
+  position: absolute;
+  z-index: -1;
+  inset: -1rem auto auto -1rem;
+  width: 48rem;
+  height: min(14rem, 30dvh);
+  background: radial-gradient(farthest-side at 0 0, rgb(4 22 31 / 0.85), rgb(4 22 31 / 0.6) 55%, transparent);
+}
+
+h1, h2 { font-family: var(--font-heading); font-style: italic; font-weight: 400 }
+h1 { margin: 0; font-size: 1.9rem }
 
 main > header p { max-width: 32rem; margin: 0.3rem 0 0 }
 .hint { color: #d5e1e3; font-size: 0.9rem }
@@ -84,6 +97,10 @@ main > header p { max-width: 32rem; margin: 0.3rem 0 0 }
   #bay { grid-row-end: 3 }
 }
 
-dialog h2 { outline: none; font-size: 1.5rem; font-style: italic; font-weight: 400 }
+dialog, .toast { background: #0a2733; color: #f3efe4 }
+dialog { width: min(32rem, 100vw - 2rem); max-width: none }
+dialog .stats { display: grid; grid-template-columns: repeat(3, 1fr); gap: 1rem }
+dialog p { color: inherit }
+dialog h2 { outline: none; font-size: 1.6rem }
 
-.toasts { --toasts-inset: 11.5rem 1rem auto auto }
+.toasts { --toasts-inset: 12rem 1rem auto auto }

@@ -6,7 +6,7 @@ import ./hull { Hull }
 import ./vector { Vector, direction }
 
 const patches = [
-  Vector(4.5, 3.0), Vector(-6.5, -3.0), Vector(2.0, -9.0), Vector(15.0, -3.5), Vector(16.5, 7.0),
+  Vector(4.5, 3.0), Vector(-7.0, -0.8), Vector(2.0, -9.0), Vector(15.0, -3.5), Vector(16.5, 7.0),
   Vector(6.0, 13.0), Vector(-9.0, 9.0), Vector(-15.0, -7.0), Vector(-6.0, -13.5),
 ]
 

@@ -1,7 +1,7 @@
 .panel { display: grid; gap: 0.3rem; padding: 0.7rem 0.9rem; font-size: 0.82rem }
 
 .heading { display: flex; flex-wrap: wrap; align-items: center; gap: 0.3rem }
-.heading h2 { margin: 0 0.3rem 0 0; font-size: 1.2rem; font-style: italic; font-weight: 400 }
+.heading h2 { margin: 0 0.3rem 0 0; font-size: 1.3rem }
 .heading label { margin-inline-start: auto; font-size: inherit }
 
 .slider { display: grid; grid-template-columns: 2.8rem 1fr 5.8rem; align-items: center; column-gap: 0.4rem }
