@@ -16,3 +16,17 @@ test "a boat that's sculled hard at the shore or the jetty stays afloat" {
 
   expect furthest > 11.0
 }
+
+test "a boat that has run its bow up to the shore can be sculled off" {
+  heading = tau * F64(each(0..7)) / 7.0
+  var boat = Boat(Hull { position: shore_point(heading, -2.5), heading }), is_clear = false
+
+  // The sailor turns away from the jetty, which would block the way.
+  aim = if boat.hull.position.y > 0.0 { -0.7 } else { 0.7 }
+  for step in 0..3000 {
+    boat.step(0.0, aim + 0.55 * (0.04 * F64(step)).sin(), 0.01)
+    if way_clear(boat.hull.position, 4.0).length() == 0.0 { is_clear = true }
+  }
+
+  expect is_clear
+}
