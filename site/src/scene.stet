@@ -33,6 +33,15 @@ pub fn Scene.new(screen_size: Vector) -> Scene {
 }
 
 pub fn Scene.advance(edit self, edit helm: Helm, seconds: F64) -> News? {
+  @move_boat(edit helm, seconds)
+  @mist.advance(@boat.air.vortices(), @boat.air.tip(), @camera, seconds)
+  currents = @boat.water.vortices()
+  @pollen.advance(currents, @boat.water.tip(), @camera, seconds)
+  for edit lily in @lilies { lily.advance(currents, @boat.hull, seconds) }
+  @voyage.advance(@boat.hull, currents, seconds)
+}
+
+fn Scene.move_boat(edit self, edit helm: Helm, seconds: F64) {
   steps = (seconds / longest_step).ceil().to_int_clamped()
   for _ in 0..steps {
     step_seconds = seconds / F64(steps)
@@ -42,9 +51,4 @@ pub fn Scene.advance(edit self, edit helm: Helm, seconds: F64) -> News? {
   }
 
   @camera.follow(@boat.hull, seconds)
-  @mist.advance(@boat.air.vortices(), @boat.air.tip(), @camera, seconds)
-  currents = @boat.water.vortices()
-  @pollen.advance(currents, @boat.water.tip(), @camera, seconds)
-  for edit lily in @lilies { lily.advance(currents, @boat.hull, seconds) }
-  @voyage.advance(@boat.hull, currents, seconds)
 }
