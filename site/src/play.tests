@@ -56,6 +56,16 @@ test "tapping either pair of keys in turn drives the boat ahead" {
   expect tab.has_text(css(".chart"), "knots ahead") and meters_east(tab) > 1.0
 }
 
+test "flapping fast goes ahead, as the help says" {
+  set_time_limit(120s)
+  tab = open_calm_bay()
+  tab.resize(400, 500)
+  tab.set_frame_rate(60)
+  tab.type("Sail tempo", each("150", "130"))
+  wait(15s)
+  expect tab.has_text(css(".chart"), "knots ahead") and meters_east(tab) > 2.0
+}
+
 test "flapping over the bow goes backward, as the help says" {
   tab = open_calm_bay()
   tab.type("Sail aim", "180")

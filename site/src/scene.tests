@@ -1,5 +1,6 @@
 import math { tau }
 import ./flow { Vortex }
+import ./spar { Part }
 import ./speck { Speck }
 
 fn after(seconds: Int, take helm: Helm) -> Scene {
@@ -34,4 +35,74 @@ test "the mist doesn't pile up, and the pollen keeps up with the boat" {
   scene = after(30, Helm(true))
   expect 1000 < scene.mist.wisps.sum(wisp => wisp.specks.size) < 8000
   expect scene.pollen.grains.count(grain => scene.camera.sees(grain.speck.position, 0.0)) > 2000
+}
+
+// The ways to swing a part evenly about its aim. A stroke goes from one side to the other.
+type Hand = switch(tempo: Int) | keys(stroke_seconds: F64)
+
+fn Hand.work(self, part: Part, edit helm: Helm, time: F64) {
+  match self {
+    :switch(tempo) => {
+      helm.rhythm(part).tempo = tempo
+      helm.rhythm(part).is_rocking = true
+    }
+    :keys(stroke_seconds) => {
+      codes = if part == :sail { ["KeyA", "KeyD"] } else { ["ArrowLeft", "ArrowRight"] }
+      helm.release_all()
+      _ = helm.press_key(codes[(time / stroke_seconds).floor().to_int_clamped() % 2])
+    }
+  }
+}
+
+// The meters that the boat gains in 15 seconds along the way that its bow points, less any lost.
+fn gain(edit scene: Scene, hands: [(Part, Hand)], frame_rate: Int, sail_aim: Int = 0) -> F64 {
+  var helm = Helm(false), meters = 0.0
+  helm.rhythm(:sail).aim = sail_aim
+  seconds = 1.0 / F64(frame_rate)
+  for frame in 0..15 * frame_rate {
+    for (part, hand) in hands { hand.work(part, edit helm, F64(frame) * seconds) }
+    before = scene.boat.hull
+    scene.move_boat(edit helm, seconds)
+    meters += before.to_boat(scene.boat.hull.position).x
+  }
+
+  meters
+}
+
+fn gain_from_rest(hands: [(Part, Hand)], frame_rate: Int, sail_aim: Int = 0) -> F64 {
+  var scene = Scene(Vector(900.0, 900.0))
+  gain(edit scene, hands, frame_rate, sail_aim: sail_aim)
+}
+
+const frame_rates = [20, 30, 60, 75, 144, 165]
+
+test "every tempo of the sail goes ahead, and by 2 m from 35 up" {
+  set_time_limit(300s)
+  tempo = 5 * each(2..=30)
+  meters = gain_from_rest([(:sail, :switch(tempo))], frame_rates[each(0..6)])
+  expect if tempo < 35 { meters > 0.0 } else { meters >= 2.0 }
+}
+
+test "holding A and D in turn, quickly, goes ahead" {
+  set_time_limit(120s)
+  hand = Hand.keys(each(0.25, 0.3, 0.35))
+  expect gain_from_rest([(:sail, hand)], frame_rates[each(0..6)]) >= 2.0
+}
+
+test "flapping fast while waggling goes ahead" {
+  hands: [(Part, Hand)] = [(:sail, :switch(145)), (:rudder, :switch(60))]
+  expect gain_from_rest(hands, frame_rates[each(0..6)]) >= 2.0
+}
+
+test "flapping over the bow goes astern, gently or fast" {
+  set_time_limit(120s)
+  hand = Hand.switch(each(35, 70, 150))
+  expect gain_from_rest([(:sail, hand)], frame_rates[each(0..6)], sail_aim: 180) <= -2.0
+}
+
+test "gentle flapping gains 4 m and the fastest waggling 14 m, to within a quarter" {
+  set_time_limit(120s)
+  (part, tempo, meters) = each((Part.sail, 35, 4.0), (Part.rudder, 150, 14.0))
+  gained = gain_from_rest([(part, :switch(tempo))], frame_rates[each(0..6)])
+  expect (gained / meters).is_near(1.0, 0.25)
 }
