@@ -43,6 +43,41 @@ test "the first eddy of a stroke leaves from the trailing edge" {
   expect eddy.position.distance_to(foil.tip()) < 0.07
 }
 
+// A plate whose leading edge is at the origin, and whose middle stands off by this depth.
+fn bellied(angle: F64, depth: F64) -> List<Vector> {
+  flat = plate(0.0, angle)
+  List.filled_by(panel_count + 1, i => {
+    offset = depth * (pi * F64(i) / F64(panel_count)).sin()
+    flat[i] + direction(angle).quarter_turned() * offset
+  })
+}
+
+test "a surface whose pivot is still sheds only from its tip, however it swings and bellies" (
+  strokes: [(i8, i8); 10],
+  fluid: Fluid,
+) {
+  var foil = Foil(fluid, plate(0.0, 0.0)), angle = 0.0, depth = 0.0
+  for (swing, fill) in strokes {
+    for _ in 0..10 {
+      angle += F64(swing) / 3000.0
+      depth += (F64(fill) / 1000.0 - depth) * 0.2
+      bound_spin = foil.wake.bound_spin
+      foil.sweep(bellied(angle, depth), 0.01)
+      if foil.wake.bound_spin != bound_spin and foil.wake.eddies.last() is some(newest) {
+        expect newest.position.distance_to(foil.tip()) < 0.07
+      }
+    }
+  }
+}
+
+test "a surface that goes backward sheds from its pivot, unless it's being swung" {
+  is_swung = each(false, true)
+  var foil = Foil(:water, plate(0.0, 0.3))
+  foil.sweep(plate(-0.01, if is_swung { 0.33 } else { 0.3 }), 0.01)
+  [eddy] = foil.wake.eddies else panic("there should be one eddy")
+  expect eddy.position.distance_to(if is_swung { foil.tip() } else { foil.outline[0] }) < 0.07
+}
+
 test "the vortices that move the fluid balance too" (strokes: List<i8>, fluid: Fluid) {
   var foil = Foil(fluid, plate(0.0, 0.0)), angle = 0.0
   for stroke in strokes {

@@ -1,6 +1,6 @@
-import math { tau }
+import math { pi, tau }
 import ./flow { Vortex }
-import ./spar { Part }
+import ./spar { Part, Spar }
 import ./speck { Speck }
 
 fn after(seconds: Int, take helm: Helm) -> Scene {
@@ -38,9 +38,9 @@ test "the mist doesn't pile up, and the pollen keeps up with the boat" {
 }
 
 // The ways to swing a part evenly about its aim. A stroke goes from one side to the other.
-type Hand = switch(tempo: Int) | keys(stroke_seconds: F64)
+type Hand = switch(tempo: Int) | keys(stroke_seconds: F64) | drag(tempo: Int, degrees: Int)
 
-fn Hand.work(self, part: Part, edit helm: Helm, time: F64) {
+fn Hand.work(self, part: Part, edit helm: Helm, scene: Scene, time: F64) {
   match self {
     :switch(tempo) => {
       helm.rhythm(part).tempo = tempo
@@ -51,6 +51,12 @@ fn Hand.work(self, part: Part, edit helm: Helm, time: F64) {
       helm.release_all()
       _ = helm.press_key(codes[(time / stroke_seconds).floor().to_int_clamped() % 2])
     }
+    :drag(tempo, degrees) => {
+      angle = F64(degrees).to_radians() * (pi * time * F64(tempo) / 60.0).sin()
+      pixel = scene.camera.to_screen(scene.boat.hull.to_world(Spar { part, angle }.point(0.8)))
+      if not helm.is_gripped(part) { helm.grip(Int(part), pixel, scene.boat, scene.camera) }
+      helm.drag(Int(part), pixel)
+    }
   }
 }
 
@@ -60,7 +66,7 @@ fn gain(edit scene: Scene, hands: [(Part, Hand)], frame_rate: Int, sail_aim: Int
   helm.rhythm(:sail).aim = sail_aim
   seconds = 1.0 / F64(frame_rate)
   for frame in 0..15 * frame_rate {
-    for (part, hand) in hands { hand.work(part, edit helm, F64(frame) * seconds) }
+    for (part, hand) in hands { hand.work(part, edit helm, scene, F64(frame) * seconds) }
     before = scene.boat.hull
     scene.move_boat(edit helm, seconds)
     meters += before.to_boat(scene.boat.hull.position).x
@@ -105,4 +111,43 @@ test "gentle flapping gains 4 m and the fastest waggling 14 m, to within a quart
   (part, tempo, meters) = each((Part.sail, 35, 4.0), (Part.rudder, 150, 14.0))
   gained = gain_from_rest([(part, :switch(tempo))], frame_rates[each(0..6)])
   expect (gained / meters).is_near(1.0, 0.25)
+}
+
+type FrameRate = Int where 20 <= it <= 165
+
+// In strokes a minute. A hand can go well beyond the slider.
+type Tempo = Int where 10 <= it <= 400
+
+// In degrees to each side, from half of the switch's sweep out to the beam.
+type Sweep = Int where 15 <= it <= 90
+
+type Control = switch | keys | drag
+
+fn Control.hand(self, tempo: Tempo, sweep: Sweep) -> Hand {
+  match self {
+    :switch => :switch(tempo)
+    :keys => :keys(60.0 / F64(tempo))
+    :drag => :drag(tempo, sweep)
+  }
+}
+
+test "any even swing about astern goes ahead, by any hand and on any screen" (
+  tempo: Tempo,
+  sweep: Sweep,
+  frame_rate: FrameRate,
+) {
+  set_time_limit(300s)
+  (part, control) = (each(Part.sail, Part.rudder), each(Control.switch, Control.keys, Control.drag))
+  meters = gain_from_rest([(part, control.hand(tempo, sweep))], frame_rate)
+  expect meters > 0.0
+  if part == :sail and tempo >= 35 and (control != :drag or sweep >= 25) { expect meters >= 2.0 }
+}
+
+test "a boat that has been backing goes ahead again when either part swings about astern" {
+  set_time_limit(300s)
+  (part, tempo) = (each(Part.sail, Part.rudder), each(70, 110, 150))
+  frame_rate = each(20, 144)
+  var scene = Scene(Vector(900.0, 900.0))
+  scene.boat = Boat(Hull { velocity: Vector(-each(0.3, 0.7), 0.0) })
+  expect gain(edit scene, [(part, :switch(tempo))], frame_rate) >= 2.0
 }
