@@ -38,8 +38,12 @@ These are only tested:
 - The flow that's worked out from the whole units balances too, to within rounding.
 - Eddies carry one another at the textbook speed, and pop the sail. A towed plate has the textbook
   lift, to within a tenth.
-- The boat goes forward, backward and around as described, stays put if it's left alone, and stays
-  off the shore. Thrashing doesn't blow up the simulation.
+- Swinging either part evenly about astern takes the boat ahead, by the switch, the keys or a drag,
+  at 20 to 165 frames a second. From rest, and from 35 strokes a minute up, the sail gains at least
+  2 m in 15 seconds along the way that the bow points. Faster isn't always better. Brisk strokes
+  also bring a boat that's backing ahead again.
+- The boat goes backward and around as described, stays put if it's left alone, and stays off the
+  shore. Thrashing doesn't blow up the simulation.
 - The controls do what they say, and the page shows the right figures.
 
 ## Choices that the brief left open
@@ -48,7 +52,8 @@ These are only tested:
   spread. The older and further off two eddies are, the wider the gap across which they merge.
 - Eddies never lose spin. They fade by spreading, and vanish only by merging with their opposites.
   If a fluid already has 120, new spin goes to its newest eddy.
-- The trailing edge is whichever one trails, so a surface that's going backward sheds at its pivot.
+- The trailing edge is the tip, unless the surface is going backward faster than its tip is being
+  swung. Then it sheds at its pivot.
 - It's a toy. Both fluids are flat sheets whose eddies take no notice of the hull or the shore, and
   the weights and drags were chosen for feel.
 

@@ -53,11 +53,12 @@ pub fn Foil.sweep(edit self, take outline: List<Vector>, seconds: F64) {
   flow.carry(edit @wake, vortices, seconds)
   merging.merge_distant(edit @wake, outline[panel_count])
 
-  shed_from_trailing_edge(edit @wake, @outline, outline, seconds)
+  is_tip_first = is_moving_tip_first(@outline, outline, seconds)
+  shed_from_trailing_edge(edit @wake, @outline, outline, is_tip_first, seconds)
   joints = joints_between(@outline, outline, @wake, seconds)
   shares = strengths(panel_vortices(outline, _ => 1.0), joints[1..panel_count], @wake)
   bound = panel_vortices(outline, i => shares[i])
-  for i, force in forces_per_density(joints, @bound, bound, seconds) {
+  for i, force in forces_per_density(joints, @bound, bound, is_tip_first, seconds) {
     eased = @pushes[i].force.toward(force * density(@wake.fluid), seconds / push_seconds)
     @pushes[i] = Push { position: bound[i].position, force: eased }
   }
@@ -85,9 +86,15 @@ fn joints_between(before: [Vector], after: [Vector], wake: Wake, seconds: F64) -
 
 // Finds the eddy that would let the flow leave the edge smoothly, and sheds its whole units. The
 // fraction stays on the surface until it has grown to a unit.
-fn shed_from_trailing_edge(edit wake: Wake, before: [Vector], after: [Vector], seconds: F64) {
+fn shed_from_trailing_edge(
+  edit wake: Wake,
+  before: [Vector],
+  after: [Vector],
+  is_tip_first: Bool,
+  seconds: F64,
+) {
   var joints = joints_between(before, after, wake, seconds)
-  if is_moving_tip_first(joints) { joints.reverse() }
+  if is_tip_first { joints.reverse() }
 
   edge = joints[panel_count].position
   span = edge - joints[panel_count - 1].position
@@ -97,11 +104,14 @@ fn shed_from_trailing_edge(edit wake: Wake, before: [Vector], after: [Vector], s
   wake.shed(spin, newborn.position, newborn.core)
 }
 
-// When a surface goes backward through the fluid, it's the edge at the pivot that trails.
-fn is_moving_tip_first(joints: [Joint]) -> Bool {
-  chord = joints[panel_count].position - joints[0].position
-  speed = joints.sum(joint => joint.slip.dot(chord)) / (chord.length() * F64(joints.size))
-  speed > 0.2
+// When a surface goes backward through the fluid, it's the edge at the pivot that trails. But a tip
+// that's swung faster than that still sheds, so a stroke pushes the same way while the boat backs.
+// This goes by the two ends alone, since the eddies and the cloth rush to and fro in every stroke.
+fn is_moving_tip_first(before: [Vector], after: [Vector], seconds: F64) -> Bool {
+  chord = after[panel_count] - after[0]
+  backing_speed = (after[0] - before[0]).dot(chord) / (chord.length() * seconds)
+  swinging_speed = chord.distance_to(before[panel_count] - before[0]) / seconds
+  backing_speed > max(swinging_speed, 0.2)
 }
 
 // The circulations that add up to the wake's bound spin, and let nothing through the sealed joints.
@@ -121,10 +131,11 @@ fn forces_per_density(
   joints: [Joint],
   before: [Vortex],
   after: [Vortex],
+  is_tip_first: Bool,
   seconds: F64,
 ) -> List<Vector> {
   changes = List.filled_by(panel_count, i => after[i].circulation - before[i].circulation)
-  shed_at_pivot = if is_moving_tip_first(joints) { changes.sum() } else { 0.0 }
+  shed_at_pivot = if is_tip_first { changes.sum() } else { 0.0 }
   List.filled_by(panel_count, i => {
     change = changes[..i].sum() + changes[i] / 2.0 - shed_at_pivot
     slip = joints[i].slip.toward(joints[i + 1].slip, 0.5)
