@@ -95,6 +95,11 @@ test "holding A and D in turn, quickly, goes ahead" {
   expect gain_from_rest([(:sail, hand)], frame_rates[each(0..6)]) >= 2.0
 }
 
+test "strokes of about a quarter second, which shake the cloth hardest, still gain 2 m" {
+  (stroke_seconds, frame_rate) = each((0.249, 100), (0.253, 26), (0.258, 36))
+  expect gain_from_rest([(:sail, :keys(stroke_seconds))], frame_rate) >= 2.0
+}
+
 test "flapping fast while waggling goes ahead" {
   hands: [(Part, Hand)] = [(:sail, :switch(145)), (:rudder, :switch(60))]
   expect gain_from_rest(hands, frame_rates[each(0..6)]) >= 2.0
