@@ -78,6 +78,40 @@ test "a surface that goes backward sheds from its pivot, unless it's being swung
   expect eddy.position.distance_to(if is_swung { foil.tip() } else { foil.outline[0] }) < 0.07
 }
 
+// In a flat fluid, the momentum of vortices that balance goes by the sum of their moments.
+fn moment(vortices: [Vortex], center: Vector) -> Vector {
+  var total = Vector {}
+  for vortex in vortices { total += (vortex.position - center) * vortex.circulation }
+  total
+}
+
+data Pose { x: i8, angle: i8, depth: i8, circulations: [i8; 8] }
+
+fn Pose.outline(self) -> List<Vector> {
+  shape = bellied(F64(@angle) / 40.0, F64(@depth) / 1000.0)
+  shape.map(point => point + Vector(F64(@x) / 100.0, 0.0))
+}
+
+fn Pose.bound(self) -> List<Vortex> { panel_vortices(@outline(), i => F64(@circulations[i])) }
+
+test "a surface is pushed by just the momentum that it gives the fluid, in a step of any length" (
+  before: Pose,
+  after: Pose,
+  is_tip_first: Bool,
+) {
+  seconds = each(0.01, 0.005)
+  joints = joints_between(before.outline(), after.outline(), Wake(:air), seconds)
+  var impulse = Vector {}
+  for force in forces_per_density(joints, before.bound(), after.bound(), is_tip_first, seconds) {
+    impulse += force * seconds
+  }
+
+  // The spin that's shed is left at the trailing edge, so it has no moment about that.
+  edge = after.outline()[if is_tip_first { 0 } else { panel_count }]
+  change = moment(after.bound(), edge) - moment(before.bound(), edge)
+  expect impulse.distance_to(change.quarter_turned()) < 0.000001
+}
+
 test "the vortices that move the fluid balance too" (strokes: List<i8>, fluid: Fluid) {
   var foil = Foil(fluid, plate(0.0, 0.0)), angle = 0.0
   for stroke in strokes {
