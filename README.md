@@ -37,7 +37,8 @@ These are only tested:
 - Strokes shed eddies from the trailing edge, and distant neighbors do merge.
 - The flow that's worked out from the whole units balances too, to within rounding.
 - Eddies carry one another at the textbook speed, and pop the sail. A towed plate has the textbook
-  lift, to within a tenth.
+  lift, to within a tenth. With no eddies nearby, a surface is pushed by just the momentum that it
+  gives the fluid.
 - Swinging either part evenly about astern takes the boat ahead, by the switch, the keys or a drag,
   at 20 to 165 frames a second. From rest, and from 35 strokes a minute up, the sail gains at least
   2 m in 15 seconds along the way that the bow points. Faster isn't always better. Brisk strokes

@@ -126,7 +126,8 @@ fn strengths(unknowns: [Vortex], sealed: [Joint], wake: Wake) -> List<F64> {
 }
 
 // A panel is pushed by the flow past its vortex, and by any change in the spin that lies between it
-// and the leading edge.
+// and the leading edge. It's the old spin that has moved, since the change is counted where the
+// panel ends up. Moving the new spin would count a part of it twice, and drag on a fast stroke.
 fn forces_per_density(
   joints: [Joint],
   before: [Vortex],
@@ -140,6 +141,6 @@ fn forces_per_density(
     change = changes[..i].sum() + changes[i] / 2.0 - shed_at_pivot
     slip = joints[i].slip.toward(joints[i + 1].slip, 0.5)
     span = joints[i + 1].position - joints[i].position
-    (slip * after[i].circulation - span * (change / seconds)).quarter_turned()
+    (slip * before[i].circulation - span * (change / seconds)).quarter_turned()
   })
 }
