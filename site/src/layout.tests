@@ -1,0 +1,27 @@
+// Where the controls fall, in windows of different sizes.
+import test_tabs { BoundingBox, BrowserTab, css }
+import ./tabs { open_bay }
+
+with test_tabs
+
+// The pixels between two boxes that are side by side, or one above the other.
+fn gap(a: BoundingBox, b: BoundingBox) -> F64 {
+  across = max(a.x - (b.x + b.width), b.x - (a.x + a.width))
+  down = max(a.y - (b.y + b.height), b.y - (a.y + a.height))
+  max(across, down)
+}
+
+fn expect_tidy_buttons(tab: BrowserTab, row_sizes: [Int]) {
+  buttons = tab.bounding_boxes(css(".buttons button"))
+  sizes = buttons.map(button => buttons.count(other => (other.y - button.y).abs() < 1.0))
+  expect row_sizes.any(size => sizes == List.filled(4, size))
+  for panel in tab.bounding_boxes(css(".panel")) {
+    for button in buttons { expect gap(button, panel) >= 4.0 }
+  }
+}
+
+test "at 900 by 600, the buttons are in one row or two rows of two, clear of the panels" {
+  tab = open_bay()
+  tab.resize(900, 600)
+  expect_tidy_buttons(tab, [4, 2])
+}
