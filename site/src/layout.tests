@@ -25,3 +25,16 @@ test "at 900 by 600, the buttons are in one row or two rows of two, clear of the
   tab.resize(900, 600)
   expect_tidy_buttons(tab, [4, 2])
 }
+
+test "in a window of any width, the buttons are in even rows, clear of the panels" {
+  set_time_limit(120s)
+  height = each(360, 600)
+  tab = open_bay()
+
+  // Resume is the longer of that button's two labels.
+  if each(false, true) { tab.click("Pause") }
+  for width in 520..=1100 by 10 {
+    tab.resize(width, height)
+    expect_tidy_buttons(tab, [4, 2, 1])
+  }
+}
