@@ -72,10 +72,26 @@ main > header p { max-width: 32rem; margin: 0.3rem 0 0 }
 #sail { grid-area: sail }
 #rudder { grid-area: rudder }
 
-.buttons { grid-area: buttons; align-self: end; display: flex; flex-wrap: wrap; justify-content: center; gap: 0.4rem }
+.buttons {
+  grid-area: buttons;
+  align-self: end;
+  display: flex;
+  flex-wrap: wrap;
+  justify-content: center;
+  gap: 0.4rem;
+  min-width: 5.3rem;
+  container-type: inline-size;
+}
+
+.pair { display: flex; align-items: center; gap: inherit }
 .buttons button { font-size: 0.82rem }
 .buttons button:hover { border-color: var(--faint) }
 .buttons .lit, .buttons [aria-pressed="true"] { background: #f2c55c; color: #07222f }
+
+/* Where a pair doesn't fit between the panels, all four go in a column. */
+@container (width < 10rem) {
+  .pair { flex-direction: column; width: 100% }
+}
 
 @media (max-width: 700px), (max-height: 520px) {
   main { grid-template-columns: 11.8rem 1fr 11.8rem; gap: 0.35rem; padding: 0.4rem }

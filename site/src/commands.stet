@@ -22,15 +22,20 @@ pub fn run_shortcut(event: KeyEvent) {
   }
 }
 
+// They wrap in pairs, so that none is left on a row by itself.
 pub view Buttons() {
   <div class="buttons">
-    <button class="glass" aria-pressed={play.shows_spin} on.click={play.toggle_spin()}>
-      "Show spin"
-    </button>
-    <button class="glass" class.lit={play.is_paused} on.click={play.toggle_pause()}>
-      if play.is_paused { "Resume" } else { "Pause" }
-    </button>
-    <button class="glass" on.click={play.start_over()}>"Start over"</button>
-    <button class="glass" on.click={play.show_dialog(:help)}>"Help"</button>
+    <div class="pair">
+      <button class="glass" aria-pressed={play.shows_spin} on.click={play.toggle_spin()}>
+        "Show spin"
+      </button>
+      <button class="glass" class.lit={play.is_paused} on.click={play.toggle_pause()}>
+        if play.is_paused { "Resume" } else { "Pause" }
+      </button>
+    </div>
+    <div class="pair">
+      <button class="glass" on.click={play.start_over()}>"Start over"</button>
+      <button class="glass" on.click={play.show_dialog(:help)}>"Help"</button>
+    </div>
   </div>
 }
