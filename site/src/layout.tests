@@ -38,3 +38,19 @@ test "in a window of any width, the buttons are in even rows, clear of the panel
     expect_tidy_buttons(tab, [4, 2, 1])
   }
 }
+
+// A gap has to be twice as wide as a space between words, or two labels read as one.
+fn expect_labels_apart(tab: BrowserTab) {
+  for part in ["sail", "rudder"] {
+    labels = tab.bounding_boxes(css("#{part} dt"))
+    expect labels.size == 4 and not tab.overflows_horizontally(css("#{part} .ledger"))
+    for i in 1..4 { expect gap(labels[i - 1], labels[i]) >= 7.0 }
+  }
+}
+
+test "on a phone, either way up, there's a clear gap between the labels under the figures" {
+  (width, height) = each((390, 800), (740, 360))
+  tab = open_bay()
+  tab.resize(width, height)
+  expect_labels_apart(tab)
+}

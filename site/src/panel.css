@@ -16,7 +16,7 @@
 .scales span { background: currentColor }
 
 .ledger { display: grid; grid-template-columns: repeat(4, 1fr); gap: 0; margin: 0; text-align: center }
-.ledger div { display: flex; flex-direction: column-reverse; gap: 0 }
+.ledger div { display: flex; flex-direction: column-reverse; align-items: center; gap: 0 }
 .ledger dt { color: var(--faint); font-size: 0.72rem; white-space: nowrap }
 .ledger dd { margin: 0; font-size: 1rem; font-variant-numeric: tabular-nums }
 
