@@ -54,3 +54,13 @@ test "on a phone, either way up, there's a clear gap between the labels under th
   tab.resize(width, height)
   expect_labels_apart(tab)
 }
+
+test "in a window of any width, the labels under the figures stay apart" {
+  set_time_limit(120s)
+  height = each(360, 800)
+  tab = open_bay()
+  for width in 340..=820 by 20 {
+    tab.resize(width, height)
+    expect_labels_apart(tab)
+  }
+}
