@@ -27,6 +27,8 @@
   .heading label { gap: 0.25rem }
   .slider { grid-template-columns: auto 1fr }
   .slider input { grid-area: 2 / 1 / 3 / 3 }
-  .ledger dt { font-size: 0.58rem }
+
+  /* Each label takes two lines, since four don't fit side by side on one. */
+  .ledger dt { width: min-content; font-size: 0.58rem; line-height: 1.15; white-space: normal }
   .ledger dd { font-size: 0.8rem }
 }
