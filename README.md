@@ -45,7 +45,8 @@ These are only tested:
   also bring a boat that's backing ahead again.
 - The boat goes backward and around as described, stays put if it's left alone, and stays off the
   shore. Thrashing doesn't blow up the simulation.
-- The controls do what they say, and the page shows the right figures.
+- The controls do what they say, and the page shows the right figures. The buttons fall in even
+  rows, clear of the panels, and the labels under the figures stay apart.
 
 ## Choices that the brief left open
 
@@ -55,6 +56,12 @@ These are only tested:
   If a fluid already has 120, new spin goes to its newest eddy.
 - The trailing edge is the tip, unless the surface is going backward faster than its tip is being
   swung. Then it sheds at its pivot.
+- A drag can be of any width, so *swinging about astern* needs limits. The 2 m is for a drag of 25°
+  or more to each side, where the switch swings about 30°. A narrower one goes ahead more slowly.
+  Sweeping the sail out to the beam paddles air toward the bow. So below 35 strokes a minute, a
+  drag that flings it 80° or more and holds it there, or swings it well past the beam, can lose
+  ground.
+- A boat that's sculled straight into the corner by the jetty may stay there. Turn, or back out.
 - It's a toy. Both fluids are flat sheets whose eddies take no notice of the hull or the shore, and
   the weights and drags were chosen for feel.
 

@@ -118,6 +118,12 @@ test "gentle flapping gains 4 m and the fastest waggling 14 m, to within a quart
   expect (gained / meters).is_near(1.0, 0.25)
 }
 
+test "at the fastest tempo, each of the sail's 37 strokes in 15 seconds still pops it" {
+  var scene = Scene(Vector(900.0, 900.0))
+  _ = gain(edit scene, [(:sail, :switch(150))], frame_rates[each(0..6)])
+  expect scene.boat.cloth.pops == 37
+}
+
 type FrameRate = Int where 20 <= it <= 165
 
 // In strokes a minute. A hand can go well beyond the slider.
@@ -145,6 +151,8 @@ test "any even swing about astern goes ahead, by any hand and on any screen" (
   (part, control) = (each(Part.sail, Part.rudder), each(Control.switch, Control.keys, Control.drag))
   meters = gain_from_rest([(part, control.hand(tempo, sweep))], frame_rate)
   expect meters > 0.0
+
+  // A narrow drag moves too little air to gain 2 m at a gentle tempo.
   if part == :sail and tempo >= 35 and (control != :drag or sweep >= 25) { expect meters >= 2.0 }
 }
 
