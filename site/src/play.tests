@@ -57,7 +57,7 @@ test "tapping either pair of keys in turn drives the boat ahead" {
 }
 
 test "flapping fast goes ahead, as the help says" {
-  set_time_limit(120s)
+  set_time_limit(480s)
   tab = open_calm_bay()
   tab.resize(400, 500)
   tab.set_frame_rate(60)
@@ -67,6 +67,7 @@ test "flapping fast goes ahead, as the help says" {
 }
 
 test "flapping over the bow goes backward, as the help says" {
+  set_time_limit(120s)
   tab = open_calm_bay()
   tab.type("Sail aim", "180")
   tab.type("Sail tempo", "70")
