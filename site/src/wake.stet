@@ -22,6 +22,27 @@ pub type Wake {
   claim every eddy in @eddies { eddy.fluid == @fluid and eddy.spin != 0 }
   claim @eddies.size <= max_eddies
 
+// These say what shedding and merging do to a list of spins. Only claims use them.
+pub spec fn spins(eddies: [Eddy]) -> [Int] { eddies.map(eddy => eddy.spin) }
+
+spec fn unless_zero(spin: Int) -> [Int] {
+  if spin == 0 { [] } else { [spin] }
+}
+
+pub spec fn after_shedding(before: [Int], spin: Int) -> [Int] {
+  if before.size < max_eddies { return before + unless_zero(spin) }
+  before[..max_eddies - 1] + unless_zero(before[max_eddies - 1] + spin)
+}
+
+pub spec fn after_merging(before: [Int], older: Int, newer: Int) -> [Int] {
+  require 0 <= older < newer < before.size
+
+  before[..older]
+    + unless_zero(before[older] + before[newer])
+    + before[older + 1..newer]
+    + before[newer + 1..]
+}
+
 pub fn Wake.new(fluid: Fluid) -> Wake {
   claim result.fluid == fluid and result.eddies.is_empty()
 
@@ -32,6 +53,9 @@ pub fn Wake.new(fluid: Fluid) -> Wake {
 // goes to the newest eddy instead.
 pub fn Wake.shed(edit self, spin: Int, position: Vector, core: F64) {
   claim @fluid == old @fluid and @bound_spin == old @bound_spin - spin
+  claim spins(@eddies) == after_shedding(spins(old @eddies), spin)
+  claim every i, eddy in old @eddies { i == max_eddies - 1 or identical(@eddies[i], eddy) }
+  claim if spin == 0 { identical(self, old self) }
   claim if spin != 0 and old @eddies.size < max_eddies {
     identical(@eddies, old @eddies + [Eddy { fluid: @fluid, spin, position, core }])
   }
@@ -51,14 +75,31 @@ pub fn Wake.move(edit self, index: Int, position: Vector, core: F64) {
   require 0 <= index < @eddies.size
   claim @fluid == old @fluid and @bound_spin == old @bound_spin
   claim @eddies.size == old @eddies.size
-  claim every i, eddy in old @eddies { @eddies[i].spin == eddy.spin }
+  claim every i, eddy in old @eddies {
+    identical(@eddies[i], if i == index { Eddy { ..eddy, position, core } } else { eddy })
+  }
 
   @eddies[index] = Eddy { ..@eddies[index], position, core }
+}
+
+// The older eddy has the spin of both, unless that's 0 and it's gone. The newer is gone, and the
+// rest are just as they were, in the same order.
+pub spec fn is_merge(before: [Eddy], after: [Eddy], older: Int, newer: Int) -> Bool {
+  require 0 <= older < newer < before.size
+
+  rest = before[older + 1..newer] + before[newer + 1..]
+  sum = before[older].spin + before[newer].spin
+  if sum == 0 { return identical(after, before[..older] + rest) }
+  after.size == before.size - 1
+    and after[older].spin == sum
+    and identical(after, before[..older] + [after[older]] + rest)
 }
 
 // Makes one eddy of two. If their spins cancel, both are gone.
 pub fn Wake.merge(edit self, older: Int, newer: Int) {
   require 0 <= older < newer < @eddies.size
+  claim is_merge(old @eddies, @eddies, older, newer)
+  claim spins(@eddies) == after_merging(spins(old @eddies), older, newer)
   claim @eddies.sum(eddy => eddy.spin) == old @eddies.sum(eddy => eddy.spin)
   claim @fluid == old @fluid and @bound_spin == old @bound_spin
   claim old @eddies.size - 2 <= @eddies.size < old @eddies.size

@@ -27,3 +27,10 @@ test "a full wake gives new spin to its newest eddy" {
   expect wake.eddies.size == max_eddies and spins_of(wake).last() == 9
   expect wake.bound_spin == -3 * (max_eddies + 2)
 }
+
+test "new spin that cancels a full wake's newest eddy leaves room for another" {
+  var wake = wake_of(List.filled(max_eddies - 1, 1) + [3, -3])
+  expect spins_of(wake) == List.filled(max_eddies - 1, 1)
+  wake.shed(5, Vector {}, 0.1)
+  expect spins_of(wake) == List.filled(max_eddies - 1, 1) + [5]
+}
