@@ -52,6 +52,8 @@ These are only tested:
 
 - An eddy is *distant* once it's 0.6 m from the tip of its surface, counting how far its core has
   spread. The older and further off two eddies are, the wider the gap across which they merge.
+  The closest such pair merges, one pair in a step. From 100 eddies up, it merges however far apart
+  it is, to make room.
 - Eddies never lose spin. They fade by spreading, and vanish only by merging with their opposites.
   If a fluid already has 120, new spin goes to its newest eddy.
 - The trailing edge is the tip, unless the surface is going backward faster than its tip is being

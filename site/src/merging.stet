@@ -1,6 +1,6 @@
 // Far from the surface that shed them, eddies that are close together act as one, so they merge.
 import ./vector { Vector }
-import ./wake { Eddy, Wake, max_eddies }
+import ./wake { Eddy, Wake, is_merge, max_eddies }
 
 // In meters from the edge at the tip of the surface.
 const merging_distance = 0.6
@@ -13,41 +13,69 @@ fn is_distant(eddy: Eddy, edge: Vector) -> Bool {
   eddy.position.distance_to(edge).hypot(eddy.core) > merging_distance
 }
 
+// Either nothing has changed, or two distant eddies have merged and nothing else has.
+pub spec fn is_distant_merge_or_same(before: [Eddy], after: [Eddy], edge: Vector) -> Bool {
+  identical(after, before) or any newer in 0..before.size {
+    any older in 0..newer {
+      is_distant(before[older], edge)
+        and is_distant(before[newer], edge)
+        and is_merge(before, after, older, newer)
+    }
+  }
+}
+
+spec fn has_distant_pair(eddies: [Eddy], edge: Vector) -> Bool {
+  any newer in 0..eddies.size {
+    any older in 0..newer {
+      is_distant(eddies[older], edge) and is_distant(eddies[newer], edge)
+    }
+  }
+}
+
 // Merges the pair of distant eddies that's most ready to, if any is.
 pub fn merge_distant(edit wake: Wake, edge: Vector) {
   claim wake.eddies.sum(eddy => eddy.spin) == old wake.eddies.sum(eddy => eddy.spin)
   claim wake.fluid == old wake.fluid
+  claim is_distant_merge_or_same(old wake.eddies, wake.eddies, edge)
+  claim if old wake.eddies.size >= crowded and has_distant_pair(old wake.eddies, edge) {
+    wake.eddies.size < old wake.eddies.size
+  }
 
   // No eddy is lost or changed while it's still beside the surface.
   claim every eddy in old wake.eddies {
     is_distant(eddy, edge) or any kept in wake.eddies { identical(kept, eddy) }
   }
 
-  widest_gap = if wake.eddies.size < crowded { 1.0 } else { F64.infinity() }
-  (older, newer) = closest_distant_pair(wake.eddies, edge, widest_gap) else return
-  wake.merge(older, newer)
+  Pair { older, newer, gap } = closest_distant_pair(wake.eddies, edge) else return
+  if gap < 1.0 or wake.eddies.size >= crowded { wake.merge(older, newer) }
 }
 
 // A pair's gap is their distance over the sum of their reaches, squared.
-fn closest_distant_pair(eddies: [Eddy], edge: Vector, widest_gap: F64) -> (Int, Int)? {
-  claim if result is some((older, newer)) {
-    0 <= older < newer < eddies.size
-      and is_distant(eddies[older], edge)
-      and is_distant(eddies[newer], edge)
+data Pair { older: Int, newer: Int, gap: F64 }
+
+fn closest_distant_pair(eddies: [Eddy], edge: Vector) -> Pair? {
+  claim (result is not none) == has_distant_pair(eddies, edge)
+  claim if result is some(pair) {
+    0 <= pair.older < pair.newer < eddies.size
+      and is_distant(eddies[pair.older], edge)
+      and is_distant(eddies[pair.newer], edge)
   }
 
   reaches = eddies.map(eddy => reach(eddy, edge))
-  var closest: (Int, Int)? = none, least_gap = widest_gap
-  for j, b in eddies {
+  var closest: Pair? = none
+  for newer, b in eddies {
+    invariant closest is not none or not has_distant_pair(eddies[..newer], edge)
+
     if not is_distant(b, edge) { continue }
-    for i, a in eddies[..j] {
+    for older, a in eddies[..newer] {
+      invariant closest is not none
+        or every passed in eddies[..older] { not is_distant(passed, edge) }
+
       apart = a.position - b.position
-      both = reaches[i] + reaches[j]
+      both = reaches[older] + reaches[newer]
       gap = apart.dot(apart) / (both * both)
-      if gap < least_gap and is_distant(a, edge) {
-        closest = (i, j)
-        least_gap = gap
-      }
+      if closest is some(pair) and gap >= pair.gap { continue }
+      if is_distant(a, edge) { closest = Pair { older, newer, gap } }
     }
   }
 

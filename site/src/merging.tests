@@ -21,8 +21,44 @@ test "a wider gap is bridged further away" {
   expect after_merging([(2, 20.0), (-3, 20.5)]) == [-1]
 }
 
-test "a crowded wake makes room even if its eddies are far apart" {
-  spread_out = List.filled_by(crowded, i => (1, 2.0 * 1.2.powi(i)))
-  expect after_merging(spread_out[1..]).size == crowded - 1
-  expect after_merging(spread_out).size == crowded - 1
+test "from 100 eddies up, a wake makes room even if they're far apart" {
+  spread_out = List.filled_by(100, i => (1, 2.0 * 1.2.powi(i)))
+  expect after_merging(spread_out[1..]).size == 99
+  expect after_merging(spread_out).size == 99
+}
+
+test "a crowded wake merges its only two distant eddies, but never those beside the surface" {
+  beside = List.filled(98, (1, 0.5))
+  expect after_merging([(2, -9.0)] + beside + [(3, 9.0)]) == [5] + List.filled(98, 1)
+  expect after_merging([(2, -0.5)] + beside + [(3, 9.0)]).size == 100
+}
+
+// The claims share `is_distant` with the code, so its 0.6 m is pinned here.
+test "an eddy is distant beyond 0.6 m from the tip in any direction, counting its core" {
+  (offset, core, expected) = each(
+    (Vector(0.0, -0.59), 0.0, false),
+    (Vector(0.0, -0.61), 0.0, true),
+    (Vector(-0.35, 0.47), 0.0, false),
+    (Vector(-0.37, 0.49), 0.0, true),
+    (Vector(0.35, 0.0), 0.47, false),
+    (Vector(0.37, 0.0), 0.49, true),
+    (Vector {}, 0.61, true),
+  )
+
+  edge = Vector(3.0, -7.0)
+  expect is_distant(Eddy { fluid: :air, spin: 1, position: edge + offset, core }, edge) == expected
+}
+
+test "of the pairs that could merge, the closest does, wherever it comes in the wake" {
+  expect after_merging([(1, 5.0), (2, 5.1), (4, -5.0), (8, -5.2)]) == [3, 4, 8]
+  expect after_merging([(1, 5.0), (2, 5.2), (4, -5.0), (8, -5.1)]) == [1, 2, 12]
+  expect after_merging([(1, 5.0), (2, -5.2), (4, -5.0), (8, 5.1)]) == [9, 2, 4]
+}
+
+test "eddies that have spread out merge across a wider gap" {
+  (core, count) = each((0.1, 2), (1.0, 1))
+  var wake = Wake(:water)
+  for x in [2.0, 2.5] { wake.shed(1, Vector(x, 0.0), core) }
+  merge_distant(edit wake, Vector {})
+  expect wake.eddies.size == count
 }
