@@ -1,11 +1,18 @@
 import widgets/toasts { ToastList }
+import ./boat { Boat }
 import ./chart { Chart }
 import ./commands { Buttons, run_shortcut }
 import ./dialogs { Help, Homecoming }
 import ./panel { Panel }
 import ./play
 import ./stage { Stage }
+import ./wake { Wake }
 import ./wording { bearing_text, errand_text }
+
+// Eddies change only in the boat's step, whose claim says how.
+claim never uses Wake.shed except [Boat.step]
+claim never uses Wake.move except [Boat.step]
+claim never uses Wake.merge except [Boat.step]
 
 view Page() {
   <main

@@ -1,9 +1,10 @@
 // The dinghy: a hull, a sail in the air and a rudder in the water.
 import ./cloth { Cloth, Load }
-import ./foil { Foil, Push, panel_count }
+import ./foil { Foil, Push, is_step, panel_count }
 import ./hull { Hull }
 import ./spar { Part, Spar }
 import ./vector { Vector }
+import ./wake { Fluid }
 
 // The cloth needs steps at least this short, in seconds.
 pub const longest_step = 0.01
@@ -32,11 +33,15 @@ pub fn Boat.spar(self, part: Part) -> Spar {
 }
 
 pub fn Boat.foil(self, part: Part) -> read Foil {
+  claim result.wake.fluid == if part == :sail { Fluid.air } else { Fluid.water }
+
   if part == :sail { @air } else { @water }
 }
 
 // Pulls the boom and the rudder toward these angles for one short step.
 pub fn Boat.step(edit self, sail_angle: F64, rudder_angle: F64, seconds: F64) {
+  claim is_step(old @air, @air, seconds) and is_step(old @water, @water, seconds)
+
   @boom.swing_toward(sail_angle, seconds)
   @rudder.swing_toward(rudder_angle, seconds)
   @hull.glide(seconds)

@@ -3,9 +3,9 @@
 // spin that takes is paid for by shedding the opposite from the trailing edge.
 import ./equations
 import ./flow { Vortex, unit_of_spin, velocity_at }
-import ./merging
+import ./merging { is_merging }
 import ./vector { Vector }
-import ./wake { Fluid, Wake }
+import ./wake { Eddy, Fluid, Wake, is_shedding }
 
 pub const panel_count = 8
 
@@ -45,9 +45,21 @@ pub fn Foil.tip(self) -> Vector { @outline[panel_count] }
 // Everything that stirs this fluid.
 pub fn Foil.vortices(self) -> List<Vortex> { flow.vortices_of(@wake) + @bound }
 
+// All that happens to a fluid's eddies in one step. Its own flow carries them, two that are distant
+// from the tip may merge, and just the spin that the surface has lost is shed.
+pub spec fn is_step(before: Foil, after: Foil, seconds: F64) -> Bool {
+  vortices = before.vortices()
+  carried = before.wake.eddies.map(eddy => flow.carried(eddy, vortices, seconds))
+  shed = before.wake.bound_spin - after.wake.bound_spin
+  any merged: List<Eddy> {
+    is_merging(carried, merged, after.tip()) and is_shedding(merged, after.wake.eddies, shed)
+  }
+}
+
 // Moves the surface to a new outline, and works out the fluid's push on each panel.
 pub fn Foil.sweep(edit self, take outline: List<Vector>, seconds: F64) {
-  claim @wake.fluid == old @wake.fluid
+  claim @wake.fluid == old @wake.fluid and identical(@outline, old outline)
+  claim is_step(old self, self, seconds)
 
   vortices = @vortices()
   flow.carry(edit @wake, vortices, seconds)
@@ -93,6 +105,9 @@ fn shed_from_trailing_edge(
   is_tip_first: Bool,
   seconds: F64,
 ) {
+  claim wake.fluid == old wake.fluid
+  claim is_shedding(old wake.eddies, wake.eddies, old wake.bound_spin - wake.bound_spin)
+
   var joints = joints_between(before, after, wake, seconds)
   if is_tip_first { joints.reverse() }
 

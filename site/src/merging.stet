@@ -14,7 +14,7 @@ fn is_distant(eddy: Eddy, edge: Vector) -> Bool {
 }
 
 // Either nothing has changed, or two distant eddies have merged and nothing else has.
-pub spec fn is_distant_merge_or_same(before: [Eddy], after: [Eddy], edge: Vector) -> Bool {
+spec fn is_distant_merge_or_same(before: [Eddy], after: [Eddy], edge: Vector) -> Bool {
   identical(after, before) or any newer in 0..before.size {
     any older in 0..newer {
       is_distant(before[older], edge)
@@ -32,14 +32,17 @@ spec fn has_distant_pair(eddies: [Eddy], edge: Vector) -> Bool {
   }
 }
 
+// One step's merging, which a crowded wake can't skip.
+pub spec fn is_merging(before: [Eddy], after: [Eddy], edge: Vector) -> Bool {
+  must_merge = before.size >= crowded and has_distant_pair(before, edge)
+  is_distant_merge_or_same(before, after, edge) and (after.size < before.size or not must_merge)
+}
+
 // Merges the pair of distant eddies that's most ready to, if any is.
 pub fn merge_distant(edit wake: Wake, edge: Vector) {
   claim wake.eddies.sum(eddy => eddy.spin) == old wake.eddies.sum(eddy => eddy.spin)
   claim wake.fluid == old wake.fluid
-  claim is_distant_merge_or_same(old wake.eddies, wake.eddies, edge)
-  claim if old wake.eddies.size >= crowded and has_distant_pair(old wake.eddies, edge) {
-    wake.eddies.size < old wake.eddies.size
-  }
+  claim is_merging(old wake.eddies, wake.eddies, edge)
 
   // No eddy is lost or changed while it's still beside the surface.
   claim every eddy in old wake.eddies {

@@ -49,12 +49,17 @@ pub fn Wake.new(fluid: Fluid) -> Wake {
   Wake { fluid }
 }
 
+// This much spin has gone into the wake, and only a full wake's newest eddy may have changed.
+pub spec fn is_shedding(before: [Eddy], after: [Eddy], spin: Int) -> Bool {
+  kept = min(before.size, max_eddies - 1)
+  spins(after) == after_shedding(spins(before), spin) and identical(after[..kept], before[..kept])
+}
+
 // Sheds an eddy, and leaves the opposite spin around the surface. If the wake is full, the spin
 // goes to the newest eddy instead.
 pub fn Wake.shed(edit self, spin: Int, position: Vector, core: F64) {
   claim @fluid == old @fluid and @bound_spin == old @bound_spin - spin
-  claim spins(@eddies) == after_shedding(spins(old @eddies), spin)
-  claim every i, eddy in old @eddies { i == max_eddies - 1 or identical(@eddies[i], eddy) }
+  claim is_shedding(old @eddies, @eddies, spin)
   claim if spin == 0 { identical(self, old self) }
   claim if spin != 0 and old @eddies.size < max_eddies {
     identical(@eddies, old @eddies + [Eddy { fluid: @fluid, spin, position, core }])
