@@ -28,8 +28,13 @@ pub type Voyage {
   pub readonly is_home: Bool = false,
 }
   claim if @is_home { @adrift.is_empty() }
+  claim every later in 0..@adrift.size {
+    every earlier in 0..later { @adrift[earlier].thing != @adrift[later].thing }
+  }
 
 pub fn Voyage.new(start: Vector) -> Voyage {
+  claim every thing: Thing { not result.is_aboard(thing) }
+
   Voyage {
     adrift: Thing.all.map(thing => Flotsam { thing, position: thing.start }),
     track: [start],
@@ -43,6 +48,14 @@ pub fn Voyage.goal(self) -> Vector { @adrift.first()?.position else bay.jetty_en
 pub type News = fetched(Thing) | home
 
 pub fn Voyage.advance(edit self, hull: Hull, currents: [Vortex], seconds: F64) -> News? {
+  // A thing comes aboard only as the news says so, and stays aboard. Home is announced just once.
+  claim every thing: Thing {
+    @is_aboard(thing) == (old @is_aboard(thing) or result == :fetched(thing))
+  }
+
+  claim if result is some(:fetched(thing)) { not old @is_aboard(thing) }
+  claim if result == :home { @is_home and not old @is_home } else { @is_home == old @is_home }
+
   @extend_track(hull.position)
   if @is_home { return none }
   @seconds += seconds
