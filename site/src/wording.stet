@@ -3,6 +3,12 @@ import ./vector { Vector }
 import ./voyage { Voyage }
 
 pub fn signed(spin: Int) -> Text {
+  claim if spin >= 0 {
+    result.to_int() == spin
+  } else {
+    result.strip_prefix("−")?.to_int() == -spin
+  }
+
   if spin > 0 { "+{spin}" } else if spin < 0 { "−{-spin}" } else { "0" }
 }
 
