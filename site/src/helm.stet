@@ -1,5 +1,5 @@
 // What the sailor's hands are doing, and so where the sail and the rudder are being pulled.
-import math { pi }
+import math { pi, tau }
 import ./boat { Boat }
 import ./camera { Camera }
 import ./spar { Part }
@@ -11,6 +11,9 @@ const rocking_sweep = 0.55
 
 // A spar that's let go is pulled only this far at a time, so that it drifts back gently.
 const slack_pull = 0.16
+
+// The boom takes the short way to where it's pulled, so a pull has to be less than half a turn.
+const longest_pull = 3.0
 
 // Keys go by their place on the keyboard, whatever letters it has.
 table Key             | code: Str    | part: Part | side: F64 {
@@ -24,7 +27,19 @@ table Key             | code: Str    | part: Part | side: F64 {
 // tempo is in strokes a minute, where there and back is two strokes.
 pub data Rhythm { is_rocking: Bool, tempo: Int, aim: Int = 0, strokes: F64 = 0.0 }
 
-data Grip { pointer: Int, part: Part, pixel: Vector }
+// The lead is how far the pointer has gone around the pivot beyond its spar, in radians. After a
+// quick, wide stroke that's more than half a turn.
+data Grip { pointer: Int, part: Part, pixel: Vector, lead: F64 = 0.0 }
+
+fn Grip.angle(self, boat: Boat, camera: Camera) -> F64 {
+  boat.spar(@part).angle_toward(boat.hull.to_boat(camera.to_world(@pixel)))
+}
+
+// Whole turns are dropped, so that a pointer that's whirled around doesn't wind the boom up.
+fn Grip.lead_now(self, boat: Boat, camera: Camera) -> F64 {
+  gained = wrap_angle(@angle(boat, camera) - boat.spar(@part).angle - @lead)
+  (@lead + gained) % tau
+}
 
 pub type Helm { sail: Rhythm, rudder: Rhythm, grips: List<Grip> = [], keys: List<Key> = [] }
 
@@ -74,6 +89,10 @@ pub fn Helm.release_all(edit self) {
   @keys.clear()
 }
 
+pub fn Helm.track_pointers(edit self, boat: Boat, camera: Camera) {
+  for edit grip in @grips { grip.lead = grip.lead_now(boat, camera) }
+}
+
 pub fn Helm.keep_time(edit self, seconds: F64) {
   for part in Part.all {
     edit rhythm = @rhythm(part)
@@ -91,7 +110,11 @@ pub fn Helm.pull(self, part: Part, boat: Boat, camera: Camera) -> F64 {
   rhythm = @rhythm(part)
   aim = F64(rhythm.aim).to_radians()
   if @grips.first_where(held => held.part == part) is some(grip) {
-    spar.angle_toward(boat.hull.to_boat(camera.to_world(grip.pixel)))
+    match part {
+      // The boom goes around the mast the same way as the pointer did, even if that's the long way.
+      :sail => spar.angle + grip.lead_now(boat, camera).clamp(-longest_pull, longest_pull)
+      :rudder => grip.angle(boat, camera)
+    }
   } else if @keys.last_where(held => held.part == part) is some(key) {
     aim + key.side * key_sweep
   } else if rhythm.is_rocking {

@@ -46,6 +46,7 @@ fn Scene.move_boat(edit self, edit helm: Helm, seconds: F64) {
   for _ in 0..steps {
     step_seconds = seconds / F64(steps)
     helm.keep_time(step_seconds)
+    helm.track_pointers(@boat, @camera)
     (sail, rudder) = (helm.pull(:sail, @boat, @camera), helm.pull(:rudder, @boat, @camera))
     @boat.step(sail, rudder, step_seconds)
   }

@@ -38,7 +38,12 @@ test "the mist doesn't pile up, and the pollen keeps up with the boat" {
 }
 
 // The ways to swing a part evenly about its aim. A stroke goes from one side to the other.
-type Hand = switch(tempo: Int) | keys(stroke_seconds: F64) | drag(tempo: Int, degrees: Int)
+// A drag eases in and out. A fling crosses at a steady speed, and waits out the rest of its stroke.
+type Hand =
+  | switch(tempo: Int)
+  | keys(stroke_seconds: F64)
+  | drag(tempo: Int, degrees: Int)
+  | fling(tempo: Int, degrees: Int, crossing_seconds: F64)
 
 fn Hand.work(self, part: Part, edit helm: Helm, scene: Scene, time: F64) {
   match self {
@@ -52,12 +57,22 @@ fn Hand.work(self, part: Part, edit helm: Helm, scene: Scene, time: F64) {
       _ = helm.press_key(codes[(time / stroke_seconds).floor().to_int_clamped() % 2])
     }
     :drag(tempo, degrees) => {
-      angle = F64(degrees).to_radians() * (pi * time * F64(tempo) / 60.0).sin()
-      pixel = scene.camera.to_screen(scene.boat.hull.to_world(Spar { part, angle }.point(0.8)))
-      if not helm.is_gripped(part) { helm.grip(Int(part), pixel, scene.boat, scene.camera) }
-      helm.drag(Int(part), pixel)
+      point_at(edit helm, scene, part, F64(degrees) * (pi * time * F64(tempo) / 60.0).sin())
+    }
+    :fling(tempo, degrees, crossing_seconds) => {
+      stroke_seconds = 60.0 / F64(tempo)
+      zigzag = (pi * time / stroke_seconds).sin().asin() * 2.0 / pi
+      haste = max(stroke_seconds / crossing_seconds, 1.0)
+      point_at(edit helm, scene, part, F64(degrees) * (zigzag * haste).clamp(-1.0, 1.0))
     }
   }
+}
+
+fn point_at(edit helm: Helm, scene: Scene, part: Part, degrees: F64) {
+  spar = Spar { part, angle: degrees.to_radians() }
+  pixel = scene.camera.to_screen(scene.boat.hull.to_world(spar.point(0.8)))
+  if not helm.is_gripped(part) { helm.grip(Int(part), pixel, scene.boat, scene.camera) }
+  helm.drag(Int(part), pixel)
 }
 
 // The meters that the boat gains in 15 seconds along the way that its bow points, less any lost.
@@ -124,6 +139,40 @@ test "at the fastest tempo, each of the sail's 37 strokes in 15 seconds still po
   expect scene.boat.cloth.pops == 37
 }
 
+test "flinging the sail 100° to each side at 50 a minute, and holding it there, gains 2 m" {
+  expect gain_from_rest([(:sail, :fling(50, 100, 0.1))], frame_rates[each(0..6)]) >= 2.0
+}
+
+// The boom's angles in degrees, as a pointer leaves the first of these and goes by way of the rest.
+fn boom_after(path: [Int]) -> List<F64> {
+  var scene = Scene(Vector(900.0, 900.0)), helm = Helm(false), angles = List<F64>()
+  for leg, degrees in path {
+    // The boom has time to catch up with the first and the last.
+    for _ in 0..if leg == 0 or leg == path.size - 1 { 80 } else { 1 } {
+      point_at(edit helm, scene, :sail, F64(degrees))
+      scene.move_boat(edit helm, 0.05)
+      if leg > 0 { angles.push(scene.boat.boom.angle.to_degrees()) }
+    }
+  }
+
+  angles
+}
+
+test "the boom goes around the mast the way that the pointer went, even if that's the long way" {
+  (side, degrees) = (each(1, -1), each(60, 100, 150))
+  is_by_bow = each(false, true)
+  angles = boom_after([side * degrees, if is_by_bow { 180 } else { 0 }, -side * degrees])
+  expect angles.any(angle => angle.abs() > 170.0) == is_by_bow
+  expect angles.any(angle => angle.abs() < 10.0) != is_by_bow
+  expect angles[angles.size - 1].is_near(F64(-side * degrees), 3.0)
+}
+
+test "a pointer that's whirled around the mast doesn't leave the boom spinning" {
+  side = each(1, -1)
+  angles = boom_after(List.filled_by(42, i => side * 90 * i))
+  expect angles[angles.size - 20..].all(angle => angle.is_near(F64(side * 90), 3.0))
+}
+
 type FrameRate = Int where 20 <= it <= 165
 
 // In strokes a minute. A hand can go well beyond the slider.
@@ -154,6 +203,25 @@ test "any even swing about astern goes ahead, by any hand and on any screen" (
 
   // A narrow drag moves too little air to gain 2 m at a gentle tempo.
   if part == :sail and tempo >= 35 and (control != :drag or sweep >= 25) { expect meters >= 2.0 }
+}
+
+type BriskTempo = Int where 35 <= it <= 400
+
+// In degrees to each side, right around to the bow.
+type WideSweep = Int where 60 <= it <= 175
+
+// In hundredths of a second.
+type Crossing = Int where 10 <= it <= 200
+
+test "from 35 strokes a minute up, a wide drag gains 2 m, whether it's eased or flung" (
+  tempo: BriskTempo,
+  sweep: WideSweep,
+  crossing: Crossing,
+  frame_rate: FrameRate,
+) {
+  set_time_limit(300s)
+  hand = each(Hand.drag(tempo, sweep), Hand.fling(tempo, -sweep, F64(crossing) / 100.0))
+  expect gain_from_rest([(:sail, hand)], frame_rate) >= 2.0
 }
 
 test "a boat that has been backing goes ahead again when either part swings about astern" {
