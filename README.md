@@ -20,6 +20,18 @@ It's a web page written in Stet, whose pages are experimental. It has only been 
   when the page opens, unless your device asks for less motion. Choosing a tempo turns one on.
 - **Show spin** (N) marks the eddies with their spins. P pauses, and ? opens the help.
 
+## Open
+
+Two kinds of drag fall short of "swinging about astern goes ahead". Should they, or is it worth
+changing how the air is modeled?
+
+- Sweeping the sail out to the beam paddles air toward the bow. So below 35 strokes a minute, a drag
+  that flings it more than 70° and holds it there, or swings it well past the beam, can lose ground:
+  up to 2 m in 15 seconds at 75°, and 8 m at 175°.
+- A sail that's flung 50° to 75° and held, at 42 strokes a minute or fewer, is sometimes caught in its
+  own eddies. In random trials, 1 of 5,000 such runs from 35 up missed the 2 m, and 2 of 2,000 slower
+  ones lost ground, by under 1 m.
+
 ## The rules
 
 Spin is a whole number, and clockwise is positive. These are proved:
@@ -60,9 +72,8 @@ These are only tested:
   swung. Then it sheds at its pivot.
 - A drag can be of any width, so *swinging about astern* needs limits. The 2 m is for a drag of 25°
   or more to each side, where the switch swings about 30°. A narrower one goes ahead more slowly.
-  Sweeping the sail out to the beam paddles air toward the bow. So below 35 strokes a minute, a
-  drag that flings it 80° or more and holds it there, or swings it well past the beam, can lose
-  ground.
+- The boom goes around the mast the way that the pointer went, even if that's the long way. A pointer
+  that crosses within one frame is taken to have gone straight.
 - A boat that's sculled straight into the corner by the jetty may stay there. Turn, or back out.
 - It's a toy. Both fluids are flat sheets whose eddies take no notice of the hull or the shore, and
   the weights and drags were chosen for feel.

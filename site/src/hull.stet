@@ -37,7 +37,7 @@ pub fn Hull.push(edit self, point: Vector, impulse: Vector) {
 pub fn Hull.glide(edit self, seconds: F64) {
   @fend_off(seconds)
   own = @velocity.turned(-@heading)
-  ahead = slowed(own.x, 0.12, seconds)
+  ahead = slowed(own.x, keel_drag(own.x), seconds)
   sideways = slowed(own.y, 3.0, seconds)
   @velocity = Vector(ahead, sideways).turned(@heading)
   @turn_rate = slowed(@turn_rate, 0.5, seconds)
@@ -54,6 +54,9 @@ fn Hull.fend_off(edit self, seconds: F64) {
     @push(point, way_out * (shore_stiffness * firmness * seconds))
   }
 }
+
+// The hull slips along more easily at a crawl, so that even a feeble stroke gets somewhere.
+fn keel_drag(speed: F64) -> F64 { min(0.06 + 0.15 * speed.abs(), 0.12) }
 
 // Drag climbs steeply with speed, as it does once a hull starts to make waves.
 fn slowed(speed: F64, drag: F64, seconds: F64) -> F64 {

@@ -207,13 +207,14 @@ test "any even swing about astern goes ahead, by any hand and on any screen" (
 
 type BriskTempo = Int where 35 <= it <= 400
 
-// In degrees to each side, right around to the bow.
-type WideSweep = Int where 60 <= it <= 175
+// In degrees to each side, nearly around to the bow.
+type WideSweep = Int where 25 <= it <= 175
 
 // In hundredths of a second.
 type Crossing = Int where 10 <= it <= 200
 
-test "from 35 strokes a minute up, a wide drag gains 2 m, whether it's eased or flung" (
+// On rare runs a fling falls short, as README.md says under Open. None of those is left out here.
+test "from 35 strokes a minute up, a drag of 25° or more gains 2 m, whether it's eased or flung" (
   tempo: BriskTempo,
   sweep: WideSweep,
   crossing: Crossing,
@@ -222,6 +223,27 @@ test "from 35 strokes a minute up, a wide drag gains 2 m, whether it's eased or 
   set_time_limit(300s)
   hand = each(Hand.drag(tempo, sweep), Hand.fling(tempo, -sweep, F64(crossing) / 100.0))
   expect gain_from_rest([(:sail, hand)], frame_rate) >= 2.0
+}
+
+test "the weakest such drag, 25° at a steady speed and 35 strokes a minute, gains 2 m" {
+  hand = Hand.fling(35, each(25, -25), 2.0)
+  expect gain_from_rest([(:sail, hand)], [20, 27, 60, 128, 165][each(0..5)]) >= 2.0
+}
+
+type GentleTempo = Int where 10 <= it < 35
+
+// A slow stroke that's flung wider than this paddles enough air toward the bow to lose ground.
+type ModestSweep = Int where 15 <= it <= 70
+
+test "below 35 strokes a minute, a fling of up to 70° goes ahead" (
+  tempo: GentleTempo,
+  sweep: ModestSweep,
+  crossing: Crossing,
+  frame_rate: FrameRate,
+) {
+  set_time_limit(300s)
+  hand = Hand.fling(tempo, sweep, F64(crossing) / 100.0)
+  expect gain_from_rest([(each(Part.sail, Part.rudder), hand)], frame_rate) > 0.0
 }
 
 test "a boat that has been backing goes ahead again when either part swings about astern" {
