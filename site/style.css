@@ -93,7 +93,8 @@ main > header p { max-width: 32rem; margin: 0.3rem 0 0 }
   .pair { flex-direction: column; width: 100% }
 }
 
-@media (max-width: 700px), (max-height: 520px) {
+/* Two full panels, with a column of buttons between them, need 46rem. */
+@media (max-width: 46rem), (max-height: 520px) {
   main { grid-template-columns: 11.8rem 1fr 11.8rem; gap: 0.35rem; padding: 0.4rem }
   main > header { padding: 0.3rem }
   h1 { font-size: 1.25rem }
@@ -102,7 +103,7 @@ main > header p { max-width: 32rem; margin: 0.3rem 0 0 }
 }
 
 /* On a narrow screen, the panels go below the canvas. */
-@media (max-width: 700px) and (orientation: portrait) {
+@media (max-width: 46rem) and (orientation: portrait), (width < 30rem) {
   main {
     grid-template:
       "title title chart" 1fr

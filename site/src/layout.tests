@@ -64,3 +64,58 @@ test "in a window of any width, the labels under the figures stay apart" {
     expect_labels_apart(tab)
   }
 }
+
+fn expect_in_window(box: BoundingBox, width: Int, height: Int) {
+  expect box.x >= 0.0 and box.x + box.width <= F64(width)
+  expect box.y >= 0.0 and box.y + box.height <= F64(height)
+}
+
+fn expect_everything_fits(tab: BrowserTab, width: Int, height: Int) {
+  tab.resize(width, height)
+
+  // That's the title, the errand, the chart, two panels and four buttons.
+  boxes = tab.bounding_boxes(css("h1, .errand, .glass"))
+  expect boxes.size == 9
+  for i, box in boxes {
+    expect_in_window(box, width, height)
+    for other in boxes[..i] { expect gap(box, other) >= 0.0 }
+  }
+
+  for part in ["#sail", "#rudder"] { expect not tab.overflows_horizontally(css(part)) }
+}
+
+test "at 710 by 700, the chart and the rudder's panel are in the window" {
+  expect_everything_fits(open_bay(), 710, 700)
+}
+
+// The style sheet changes the layout between each of these and the next pixel.
+const breakpoints = [479, 736]
+
+test "from 320 by 420 or 480 by 320 up, everything is in the window, and nothing overlaps" {
+  set_time_limit(300s)
+  (least_width, height) =
+    each((480, 320), (320, 420), (320, 520), (320, 521), (320, 700), (320, 1000))
+  tab = open_bay()
+
+  // These give the longest labels.
+  tab.click("Pause")
+  tab.type("Sail aim", "175")
+  tab.type("Sail tempo", "150")
+  widths = List.filled_by(40, i => 320 + 15 * i)
+    + [1200, 1920]
+    + (breakpoints[..] + [height]).flat_map(width => [width, width + 1])
+  for width in widths {
+    if width >= least_width { expect_everything_fits(tab, width, height) }
+  }
+}
+
+test "the help fits in a small window, and can be closed there" {
+  (width, height) = each((320, 420), (480, 320), (710, 700))
+  tab = open_bay()
+  tab.resize(width, height)
+  tab.click("Help")
+  expect_in_window(tab.bounding_box(css("dialog")), width, height)
+  expect not tab.overflows_horizontally(css("dialog"))
+  tab.click("Back to the boat")
+  expect tab.count(css("dialog")) == 0
+}
