@@ -30,3 +30,18 @@ test "a boat that has run its bow up to the shore can be sculled off" {
 
   expect is_clear
 }
+
+test "a boat that's flapped backward at the shore or the jetty keeps its stern afloat" {
+  set_time_limit(120s)
+  angle = tau * F64(each(0..8)) / 8.0
+  position = if angle == tau / 2.0 { Vector(-10.5, 0.0) } else { shore_point(angle, -4.5) }
+  var boat = Boat(Hull { position, heading: angle + tau / 2.0 }), has_touched = false
+  for step in 0..2000 {
+    boat.step(tau / 2.0 + 0.55 * (0.06 * F64(step)).sin(), 0.0, 0.01)
+    stern = boat.hull.to_world(Vector(-2.0, 0.0))
+    expect way_clear(stern, 0.0).length() == 0.0
+    if way_clear(stern, 0.6).length() > 0.0 { has_touched = true }
+  }
+
+  expect has_touched
+}
