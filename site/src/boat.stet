@@ -42,6 +42,10 @@ pub fn Boat.foil(self, part: Part) -> read Foil {
 pub fn Boat.step(edit self, sail_angle: F64, rudder_angle: F64, seconds: F64) {
   claim is_step(old @air, @air, seconds) and is_step(old @water, @water, seconds)
 
+  // Everything moves before the sweeps, which take a surface's speed from how far it has gone in
+  // this step. Motion left over from a long step would look like a violent jerk in a short one.
+  across = @boom.along().quarter_turned().turned(@hull.heading)
+  @cloth.advance(loads_of(@air.pushes, across), seconds)
   @boom.swing_toward(sail_angle, seconds)
   @rudder.swing_toward(rudder_angle, seconds)
   @hull.glide(seconds)
@@ -49,9 +53,6 @@ pub fn Boat.step(edit self, sail_angle: F64, rudder_angle: F64, seconds: F64) {
   @air.sweep(sail_outline(@hull, @boom, @cloth), seconds)
   @water.sweep(blade_outline(@hull, @rudder), seconds)
   for push in @air.pushes + @water.pushes { @hull.push(push.position, push.force * seconds) }
-
-  across = @boom.along().quarter_turned().turned(@hull.heading)
-  @cloth.advance(loads_of(@air.pushes, across), seconds)
 }
 
 fn loads_of(pushes: [Push], across: Vector) -> List<Load> {

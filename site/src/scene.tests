@@ -254,3 +254,41 @@ test "a boat that has been backing goes ahead again when either part swings abou
   scene.boat = Boat(Hull { velocity: Vector(-each(0.3, 0.7), 0.0) })
   expect gain(edit scene, [(part, :switch(tempo))], frame_rate) >= 2.0
 }
+
+test "a wide fling of the rudder goes ahead too" {
+  hand = Hand.fling(each(10, 35, 150), each(100, 175), 0.1)
+  expect gain_from_rest([(:rudder, hand)], each(20, 144)) > 0.0
+}
+
+// The page counts no frame as longer than 50 ms, but one may take no time at all.
+type FrameMicroseconds = Int where 0 <= it <= 50_000
+
+// The sail's switch is on, and the frames take these times in turn, and then 40 ms.
+fn expect_steady_gain(frames: [FrameMicroseconds], tempo: Int) {
+  var scene = Scene(Vector(900.0, 900.0)), helm = Helm(false), time = 0.0, meters = 0.0
+  while time < 15.0 {
+    for microseconds in frames[..] + [40_000] {
+      seconds = F64(microseconds) / 1_000_000.0
+      Hand.switch(tempo).work(:sail, edit helm, scene, time)
+      before = scene.boat.hull
+      scene.move_boat(edit helm, seconds)
+      expect scene.boat.hull.velocity.length() < 3.0
+      meters += before.to_boat(scene.boat.hull.position).x
+      time += seconds
+    }
+  }
+
+  expect meters >= 2.0
+}
+
+test "a stuttering screen still takes the boat 2 m ahead, and doesn't fling it" (
+  frames: [FrameMicroseconds; 5],
+  tempo: BriskTempo,
+) {
+  set_time_limit(300s)
+  expect_steady_gain(frames, tempo)
+}
+
+test "a very short frame after a long one, which once flung the boat, leaves it steady" {
+  expect_steady_gain([[0, 1, 100, 1000][each(0..4)]], each(35, 150))
+}
