@@ -29,36 +29,51 @@ changing how the air is modeled?
   that flings it more than 70° and holds it there, or swings it well past the beam, can lose ground:
   up to 2 m in 15 seconds at 75°, and 8 m at 175°.
 - A sail that's flung 50° to 75° and held, at 42 strokes a minute or fewer, is sometimes caught in its
-  own eddies. In random trials, 1 of 5,000 such runs from 35 up missed the 2 m, and 2 of 2,000 slower
-  ones lost ground, by under 1 m.
+  own eddies. In random trials, about 1 such run in 2,500 missed the 2 m from 35 up, and about as
+  many slower ones lost ground, by under 1 m.
 
 ## The rules
 
-Spin is a whole number, and clockwise is positive. These are proved:
+Spin is a whole number, and clockwise is positive. These are proved, for any step that returns:
 
-- In each fluid, the spin around the surface is always exactly opposite to that of its eddies.
-  Shedding an eddy leaves the opposite spin on the surface.
-- Eddies merge only with others in the same fluid. A merged eddy has the sum of both spins, so
-  merging never changes the total.
-- Merging leaves every eddy that isn't distant as it was.
-- Moving an eddy doesn't change its spin, and no fluid has more than 120 eddies.
-- You aren't home while anything is still adrift.
+- In each fluid, the spin around the surface is always exactly opposite to that of its eddies, and
+  there are never more than 120 eddies. The sums for each panel are those of the eddies.
+- Eddies change only in the boat's step, which does just three things to each fluid:
+  1. Its own flow carries its eddies, which changes no eddy's spin.
+  2. Two distant eddies of that fluid may merge. The older gets the sum of both spins, or both vanish
+     if that's 0, and every other eddy stays as it was. So merging never changes the total. From 100
+     eddies up, two do merge, if any two are distant.
+  3. Just the spin that the surface loses is shed, as one new eddy, or into the newest if there are
+     already 120.
+- Show spin paints one token for each eddy and each surface. It's given that spin to write, at that
+  eddy's place, except that an eddy of one unit is a plain dot.
+- You aren't home while anything is still adrift. A thing comes aboard only when it's reported as
+  fetched, and stays aboard. Getting home is reported once.
 
-These are only tested:
+The proofs count spin, and say nothing of distances or speeds. They take the code's word for which
+eddies are distant and where the flow takes them, and they stop short of the canvas and the markup.
+So these are only tested:
 
-- Strokes shed eddies from the trailing edge, and distant neighbors do merge.
+- Strokes shed eddies from the trailing edge. *Distant* means what it says below, distant neighbors
+  do merge, and the closest pair goes first.
 - The flow that's worked out from the whole units balances too, to within rounding.
 - Eddies carry one another at the textbook speed, and pop the sail. A towed plate has the textbook
   lift, to within a tenth. With no eddies nearby, a surface is pushed by just the momentum that it
   gives the fluid.
 - Swinging either part evenly about astern takes the boat ahead, by the switch, the keys or a drag,
-  at 20 to 165 frames a second. From rest, and from 35 strokes a minute up, the sail gains at least
-  2 m in 15 seconds along the way that the bow points. Faster isn't always better. Brisk strokes
-  also bring a boat that's backing ahead again.
+  at 20 to 165 frames a second, apart from the drags under Open. From rest, and from 35 strokes a
+  minute up, the sail gains at least 2 m in 15 seconds along the way that the bow points. The drags
+  that are tried go up to 175° to each side, and are eased, steady, or flung in as little as a tenth
+  of a second. Faster isn't always better. Brisk strokes also bring a boat that's backing ahead again.
 - The boat goes backward and around as described, stays put if it's left alone, and stays off the
-  shore. Thrashing doesn't blow up the simulation.
-- The controls do what they say, and the page shows the right figures. The buttons fall in even
-  rows, clear of the panels, and the labels under the figures stay apart.
+  shore, bow first or stern first. Neither thrashing nor uneven frames blow up the simulation.
+- What's within reach is fetched, and the jetty is home.
+- The controls do what they say, and the page shows the right figures. Show spin's tokens have the
+  right places, sizes and colors, and have writing on them. No test reads their digits back.
+- In a window of at least 320 by 420, or 480 by 320, everything fits and nothing overlaps. The
+  buttons fall in even rows, clear of the panels, and the labels under the figures stay apart.
+
+That the spin to be shed is a finite number is checked on every step, which panics if it isn't.
 
 ## Choices that the brief left open
 
@@ -84,7 +99,7 @@ It's all in site/src.
 
 | Files | What they hold |
 |-|-|
-| wake, merging | The rules of spin, with their claims |
+| wake, merging, tokens | The rules of spin, and what Show spin marks, with their claims |
 | flow, foil, equations | How eddies move, how a surface sheds them, and the force on it |
 | spar, cloth, hull, boat, helm | The dinghy, and the hands that work it |
 | bay, lilies, speck, mist, pollen, voyage, camera, scene | The world around it |
