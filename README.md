@@ -28,9 +28,9 @@ changing how the air is modeled?
 - Sweeping the sail out to the beam paddles air toward the bow. So below 35 strokes a minute, a drag
   that flings it more than 70° and holds it there, or swings it well past the beam, can lose ground:
   up to 2 m in 15 seconds at 75°, and 8 m at 175°.
-- A sail that's flung 50° to 75° and held, at 42 strokes a minute or fewer, is sometimes caught in its
-  own eddies. In random trials, about 1 such run in 2,500 missed the 2 m from 35 up, and about as
-  many slower ones lost ground, by under 1 m.
+- A sail that's flung 50° to 75° and held, at 42 strokes a minute or fewer, is sometimes caught in
+  its own eddies. In random trials, about 1 such run in 2,500 missed the 2 m from 35 up, and about
+  as many slower ones lost ground, by under 1 m.
 
 ## The rules
 
@@ -64,7 +64,8 @@ So these are only tested:
   at 20 to 165 frames a second, apart from the drags under Open. From rest, and from 35 strokes a
   minute up, the sail gains at least 2 m in 15 seconds along the way that the bow points. The drags
   that are tried go up to 175° to each side, and are eased, steady, or flung in as little as a tenth
-  of a second. Faster isn't always better. Brisk strokes also bring a boat that's backing ahead again.
+  of a second. Faster isn't always better. Brisk strokes also bring a boat that's backing ahead
+  again.
 - The boat goes backward and around as described, stays put if it's left alone, and stays off the
   shore, bow first or stern first. Neither thrashing nor uneven frames blow up the simulation.
 - What's within reach is fetched, and the jetty is home.
