@@ -292,3 +292,29 @@ test "a stuttering screen still takes the boat 2 m ahead, and doesn't fling it" 
 test "a very short frame after a long one, which once flung the boat, leaves it steady" {
   expect_steady_gain([[0, 1, 100, 1000][each(0..4)]], each(35, 150))
 }
+
+// The boat lies idle for a while, after this part has been rocked.
+fn rested(part: Part, tempo: Int, rocking_seconds: Int, idle_seconds: Int) -> Scene {
+  var scene = Scene(Vector(900.0, 900.0)), helm = Helm(false)
+  Hand.switch(tempo).work(part, edit helm, scene, 0.0)
+  for _ in 0..rocking_seconds * 20 { scene.move_boat(edit helm, 0.05) }
+  helm.rhythm(part).is_rocking = false
+  for _ in 0..idle_seconds * 20 { scene.move_boat(edit helm, 0.05) }
+  scene
+}
+
+// The spin that a second's stroke leaves in eddies that are tight enough to be seen as whirls.
+fn whirls_of_stroke(take scene: Scene, part: Part, degrees: F64) -> Int {
+  var helm = Helm(false)
+  for _ in 0..20 {
+    point_at(edit helm, scene, part, degrees)
+    scene.move_boat(edit helm, 0.05)
+  }
+
+  scene.boat.foil(part).wake.eddies.filter(eddy => eddy.core < 1.0).sum(eddy => eddy.spin.abs())
+}
+
+test "after a minute's rest, a stroke of the sail still leaves whirls" {
+  scene = rested(:sail, 60, 2, 60)
+  expect whirls_of_stroke(scene, :sail, each(50.0, -50.0)) > 50
+}
