@@ -318,3 +318,21 @@ test "after a minute's rest, a stroke of the sail still leaves whirls" {
   scene = rested(:sail, 60, 2, 60)
   expect whirls_of_stroke(scene, :sail, each(50.0, -50.0)) > 50
 }
+
+type RockingSeconds = Int where 1 <= it <= 5
+type IdleSeconds = Int where 10 <= it <= 70
+
+// What's left of the old eddies, and the boat's own drift, can weaken a stroke by nearly half.
+test "whatever came before a rest, the next stroke leaves whirls much as it does in a new bay" (
+  tempo: Tempo,
+  rocking_seconds: RockingSeconds,
+  idle_seconds: IdleSeconds,
+) {
+  set_time_limit(300s)
+  part = each(Part.sail, Part.rudder)
+  scene = rested(part, tempo, rocking_seconds, idle_seconds)
+  for degrees in [50.0, -50.0] {
+    usual = whirls_of_stroke(Scene(Vector(900.0, 900.0)), part, degrees)
+    expect 3 * whirls_of_stroke(scene, part, degrees) > usual
+  }
+}
