@@ -55,7 +55,7 @@ eddies are distant and where the flow takes them, and they stop short of the can
 So these are only tested:
 
 - Strokes shed eddies from the trailing edge. *Distant* means what it says below, distant neighbors
-  do merge, and the closest pair goes first.
+  do merge, and the closest pair goes first. A stroke after a rest leaves whirls too.
 - The flow that's worked out from the whole units balances too, to within rounding.
 - Eddies carry one another at the textbook speed, and pop the sail. A towed plate has the textbook
   lift, to within a tenth. With no eddies nearby, a surface is pushed by just the momentum that it
@@ -82,6 +82,8 @@ That the spin to be shed is a finite number is checked on every step, which pani
   spread. The older and further off two eddies are, the wider the gap across which they merge.
   The closest such pair merges, one pair in a step. From 100 eddies up, it merges however far apart
   it is, to make room.
+- An eddy doesn't merge with one that's over four times as wide, unless room has to be made and
+  there's no other distant pair. So a faded eddy leaves new whirls alone.
 - Eddies never lose spin. They fade by spreading, and vanish only by merging with their opposites.
   If a fluid already has 120, new spin goes to its newest eddy.
 - The trailing edge is the tip, unless the surface is going backward faster than its tip is being

@@ -8,6 +8,10 @@ const merging_distance = 0.6
 // With this many eddies, the closest distant pair merges however far apart it is.
 const crowded = max_eddies - 20
 
+// A faded eddy can be wider than the bay, and would swallow each new whirl as it left the surface.
+// So one that's more than this many times as wide as another counts as endlessly far from it.
+const widest_ratio = 4.0
+
 // An old eddy counts too, once most of its spin has spread that far.
 fn is_distant(eddy: Eddy, edge: Vector) -> Bool {
   eddy.position.distance_to(edge).hypot(eddy.core) > merging_distance
@@ -76,7 +80,7 @@ fn closest_distant_pair(eddies: [Eddy], edge: Vector) -> Pair? {
 
       apart = a.position - b.position
       both = reaches[older] + reaches[newer]
-      gap = apart.dot(apart) / (both * both)
+      gap = if are_alike(a, b) { apart.dot(apart) / (both * both) } else { F64.infinity() }
       if closest is some(pair) and gap >= pair.gap { continue }
       if is_distant(a, edge) { closest = Pair { older, newer, gap } }
     }
@@ -84,6 +88,8 @@ fn closest_distant_pair(eddies: [Eddy], edge: Vector) -> Pair? {
 
   closest
 }
+
+fn are_alike(a: Eddy, b: Eddy) -> Bool { max(a.core, b.core) <= widest_ratio * min(a.core, b.core) }
 
 // Detail matters less in an eddy that has spread out or been left behind.
 fn reach(eddy: Eddy, edge: Vector) -> F64 {

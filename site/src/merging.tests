@@ -62,3 +62,19 @@ test "eddies that have spread out merge across a wider gap" {
   merge_distant(edit wake, Vector {})
   expect wake.eddies.size == count
 }
+
+test "an eddy doesn't merge with one that's over four times as wide, whichever is older" {
+  (core, count) = each((0.049, 2), (0.051, 1), (0.79, 1), (0.81, 2), (500.0, 2))
+  var wake = Wake(:air)
+  for width in [0.2, core] { wake.shed(1, Vector(2.0, 0.0), width) }
+  merge_distant(edit wake, Vector {})
+  expect wake.eddies.size == count
+}
+
+test "a crowded wake makes room by merging two whirls, and not by giving one to a faded eddy" {
+  var wake = Wake(:air)
+  wake.shed(7, Vector(2.0, 0.0), 500.0)
+  for x in [2.0, -9.0] + List.filled(97, 0.5) { wake.shed(1, Vector(x, 0.0), 0.1) }
+  merge_distant(edit wake, Vector {})
+  expect wake.eddies.map(eddy => eddy.spin) == [7, 2] + List.filled(97, 1)
+}
