@@ -45,3 +45,37 @@ test "a boat that's flapped backward at the shore or the jetty keeps its stern a
 
   expect has_touched
 }
+
+// The bow, the corners of the transom and the widest points, as they're painted.
+const gunwale = [
+  Vector(2.1, 0.0), Vector(-1.9, 0.56), Vector(-1.9, -0.56), Vector(0.3, 0.8), Vector(0.3, -0.8),
+]
+
+// This goes by the waterline and the planks, and not by how they fend things off.
+fn is_afloat(point: Vector) -> Bool {
+  is_on_jetty = point.x < jetty_end.x and (point.y - jetty_end.y).abs() < jetty_width / 2.0
+  point.length() < shore_radius(point.angle()) and not is_on_jetty
+}
+
+// The aim and the sweep are in degrees, and the tempo is in strokes a minute.
+data Swing { aim: Int, sweep: Int, tempo: Int }
+
+fn Swing.angle(self, seconds: F64) -> F64 {
+  (F64(@aim) + F64(@sweep) * (tau * seconds * F64(@tempo) / 120.0).sin()).to_radians()
+}
+
+// The boat starts just off the shore, at this bearing in degrees from the middle of the bay.
+fn expect_stays_afloat(bearing: Int, heading: Int, sail: Swing, rudder: Swing) {
+  position = shore_point(F64(bearing).to_radians(), -4.5)
+  var boat = Boat(Hull { position, heading: F64(heading).to_radians() })
+  for step in 0..1500 {
+    seconds = 0.01 * F64(step)
+    boat.step(sail.angle(seconds), rudder.angle(seconds), 0.01)
+    expect gunwale.all(point => is_afloat(boat.hull.to_world(point)))
+  }
+}
+
+test "a boat that's driven along a slanting shore while it turns stays afloat" {
+  sail = Swing { aim: -77, sweep: 113, tempo: 72 }
+  expect_stays_afloat(252, 213, sail, Swing { aim: -10, sweep: 50, tempo: 144 })
+}
