@@ -79,3 +79,20 @@ test "a boat that's driven along a slanting shore while it turns stays afloat" {
   sail = Swing { aim: -77, sweep: 113, tempo: 72 }
   expect_stays_afloat(252, 213, sail, Swing { aim: -10, sweep: 50, tempo: 144 })
 }
+
+// The jetty is at 180°, and the boat can't start on top of it.
+type Bearing = Int where -165 <= it <= 165
+type Degrees = Int where -180 <= it <= 180
+type Tempo = Int where 60 <= it <= 150
+
+test "however it's worked near the shore or the jetty, the whole hull stays afloat" (
+  bearing: Bearing,
+  heading: Degrees,
+  aims: [Degrees; 2],
+  tempos: [Tempo; 2],
+) {
+  set_time_limit(300s)
+  sail = Swing { aim: aims[0], sweep: each(30, 90), tempo: tempos[0] }
+  rudder = Swing { aim: aims[1] / 4, sweep: 50, tempo: tempos[1] }
+  expect_stays_afloat(bearing, heading, sail, rudder)
+}
