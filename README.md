@@ -66,8 +66,9 @@ So these are only tested:
   that are tried go up to 175° to each side, and are eased, steady, or flung in as little as a tenth
   of a second. Faster isn't always better. Brisk strokes also bring a boat that's backing ahead
   again.
-- The boat goes backward and around as described, stays put if it's left alone, and stays off the
-  shore, bow first or stern first. Neither thrashing nor uneven frames blow up the simulation.
+- The boat goes backward and around as described, stays put if it's left alone, and keeps its
+  hull off the shore and the jetty, however it's worked. Neither thrashing nor uneven frames blow up
+  the simulation.
 - What's within reach is fetched, and the jetty is home.
 - The controls do what they say, and the page shows the right figures. Show spin's tokens have the
   right places, sizes and colors, and have writing on them. No test reads their digits back.

@@ -19,10 +19,18 @@ pub fn contour(inland: F64) -> List<Vector> {
   List.filled_by(240, i => shore_point(tau * F64(i) / 240.0, inland))
 }
 
+// The way straight out from the waterline. That's up to 38° off the way to the middle of the bay.
+fn seaward(angle: F64) -> Vector {
+  along = shore_point(angle + 0.01, 0.0) - shore_point(angle - 0.01, 0.0)
+  along.quarter_turned() / along.length()
+}
+
 // How a floating disc would have to move to be clear of the shore and the jetty.
 pub fn way_clear(center: Vector, radius: F64) -> Vector {
-  aground = max(center.length() + radius - shore_radius(center.angle()), 0.0)
+  angle = center.angle()
+  from_shore = seaward(angle)
+  aground = max(radius - (center - shore_point(angle, 0.0)).dot(from_shore), 0.0)
   from_jetty = center - Vector(min(center.x, jetty_end.x), jetty_end.y)
   against_jetty = max(radius + jetty_width / 2.0 - from_jetty.length(), 0.0)
-  direction(from_jetty.angle()) * against_jetty - direction(center.angle()) * aground
+  direction(from_jetty.angle()) * against_jetty + from_shore * aground
 }

@@ -3,7 +3,16 @@ import ./hull { Hull }
 
 expect way_clear(Vector(3.0, 4.0), 1.0).length() == 0.0
 expect way_clear(Vector(-17.0, 1.2), 1.0).distance_to(Vector(0.0, 0.5)) < 0.001
-expect way_clear(shore_point(0.0, 0.5), 1.0).distance_to(Vector(-1.5, 0.0)) < 0.001
+
+test "a disc that's moved clear of the shore just touches it, however the shore slants" {
+  waterline = List.filled_by(3600, i => shore_point(tau * F64(i) / 3600.0, 0.0))
+  for degrees in -170..=170 {
+    center = shore_point(F64(degrees).to_radians(), -0.8)
+    moved = center + way_clear(center, 1.0)
+    expect waterline.map(point => point.distance_to(moved)).min() is some(gap)
+      and gap.is_near(1.0, 0.1)
+  }
+}
 
 test "a boat that's sculled hard at the shore or the jetty stays afloat" {
   heading = tau * F64(each(0..8)) / 8.0
@@ -95,4 +104,17 @@ test "however it's worked near the shore or the jetty, the whole hull stays aflo
   sail = Swing { aim: aims[0], sweep: each(30, 90), tempo: tempos[0] }
   rudder = Swing { aim: aims[1] / 4, sweep: 50, tempo: tempos[1] }
   expect_stays_afloat(bearing, heading, sail, rudder)
+}
+
+test "a boat that's wedged in either corner by the jetty can back out" {
+  side = each(1.0, -1.0)
+  var boat = Boat(Hull { position: Vector(-15.5, 3.5 * side), heading: tau / 2.0 + 0.3 * side })
+  sculling = Swing { aim: 0, sweep: 30, tempo: 100 }
+  for step in 0..1500 { boat.step(0.0, sculling.angle(0.01 * F64(step)), 0.01) }
+  wedged = boat.hull.position
+  expect wedged.x < -18.0 and wedged.y.abs() < 4.0
+
+  backing = Swing { aim: 180, sweep: 30, tempo: 70 }
+  for step in 0..1500 { boat.step(backing.angle(0.01 * F64(step)), 0.0, 0.01) }
+  expect boat.hull.position.distance_to(wedged) > 3.0
 }

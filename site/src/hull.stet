@@ -8,8 +8,10 @@ const moment_of_inertia = 400.0
 // The hull is taken to be everything within a meter of its keel, which runs this far each way.
 const half_keel = 1.5
 
-// How hard the shore pushes back, in newtons for each meter of overlap.
-const shore_stiffness = 9000.0
+// The shore stops whatever runs into it in about the first of these times, and eases it back out in
+// about the second. Both are in seconds.
+const stopping_time = 0.02
+const easing_time = 0.5
 
 pub data Hull {
   position: Vector = Vector {},
@@ -45,13 +47,21 @@ pub fn Hull.glide(edit self, seconds: F64) {
   @heading += @turn_rate * seconds
 }
 
-// Sand pushes much less on a boat that's leaving, so that the boat doesn't bounce.
+// Sand stops pushing once a point is on its way out, so that the boat doesn't bounce.
 fn Hull.fend_off(edit self, seconds: F64) {
   for x in [-half_keel, 0.0, half_keel] {
     point = @to_world(Vector(x, 0.0))
     way_out = bay.way_clear(point, 1.0)
-    firmness = if way_out.dot(@velocity) < 0.0 { 1.0 } else { 0.1 }
-    @push(point, way_out * (shore_stiffness * firmness * seconds))
+    overlap = way_out.length()
+    if overlap == 0.0 { continue }
+
+    // An end of a turning boat can be coming in while its middle is going out.
+    outward = way_out / overlap
+    lever = (point - @position).cross(outward)
+    leaving_speed = @velocity.dot(outward) + @turn_rate * lever
+    shortfall = max(overlap / easing_time - leaving_speed, 0.0)
+    felt_mass = 1.0 / (1.0 / mass + lever * lever / moment_of_inertia)
+    @push(point, outward * (felt_mass * shortfall * seconds / stopping_time))
   }
 }
 
