@@ -22,3 +22,15 @@ test "the track keeps only its latest points" {
   for i in 1..=700 { _ = visit(edit voyage, Vector(F64(i), 0.0)) }
   expect voyage.track.size == 600 and voyage.track[0].x == 101.0
 }
+
+fn with_everything_aboard() -> Voyage {
+  var voyage = Voyage(Vector {})
+  for thing in Thing.all { _ = visit(edit voyage, thing.start) }
+  voyage
+}
+
+test "a boat that follows the shore until its bow meets the side of the jetty is home" {
+  var voyage = with_everything_aboard()
+  hull = Hull { position: Vector(-19.0, 3.2), heading: -1.57 }
+  expect voyage.advance(hull, [], 0.05) == :home
+}
