@@ -34,3 +34,21 @@ test "a boat that follows the shore until its bow meets the side of the jetty is
   hull = Hull { position: Vector(-19.0, 3.2), heading: -1.57 }
   expect voyage.advance(hull, [], 0.05) == :home
 }
+
+// In centimeters from its end toward the shore.
+type AlongJetty = Int where 0 <= it <= 600
+type Degrees = Int where -180 <= it <= 180
+
+test "a boat is home wherever it touches the jetty, and isn't while it's 3 m off" (
+  along: AlongJetty,
+  degrees: Degrees,
+) {
+  (side, gap) = (each(1.0, -1.0), each(0.0, 3.0))
+  heading = F64(degrees).to_radians()
+
+  // The hull is everything within a meter of a keel that runs 1.5 m each way.
+  off = bay.jetty_width / 2.0 + gap + 1.0 + 1.5 * heading.sin().abs()
+  hull = Hull { position: bay.jetty_end + Vector(-F64(along) / 100.0, side * off), heading }
+  var voyage = with_everything_aboard()
+  expect (voyage.advance(hull, [], 0.05) == :home) == (gap == 0.0)
+}
