@@ -69,7 +69,7 @@ So these are only tested:
 - The boat goes backward and around as described, stays put if it's left alone, and keeps its
   hull off the shore and the jetty, however it's worked. Neither thrashing nor uneven frames blow up
   the simulation.
-- What's within reach is fetched, and the jetty is home.
+- What's within reach is fetched, and any part of the jetty is home.
 - The controls do what they say, and the page shows the right figures. Show spin's tokens have the
   right places, sizes and colors, and have writing on them. No test reads their digits back.
 - In a window of at least 320 by 420, or 480 by 320, everything fits and nothing overlaps. The

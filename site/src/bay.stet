@@ -6,6 +6,9 @@ import ./vector { Vector, direction }
 pub const jetty_end = Vector(-15.0, 0.0)
 pub const jetty_width = 1.4
 
+// The nearest point of the line down its middle.
+pub fn nearest_on_jetty(point: Vector) -> Vector { Vector(min(point.x, jetty_end.x), jetty_end.y) }
+
 // How far the waterline is from the middle of the bay, in meters.
 fn shore_radius(angle: F64) -> F64 {
   19.0 + 2.6 * (2.0 * angle + 1.0).sin() + 1.1 * (5.0 * angle).sin() + 0.3 * (13.0 * angle).sin()
@@ -30,7 +33,7 @@ pub fn way_clear(center: Vector, radius: F64) -> Vector {
   angle = center.angle()
   from_shore = seaward(angle)
   aground = max(radius - (center - shore_point(angle, 0.0)).dot(from_shore), 0.0)
-  from_jetty = center - Vector(min(center.x, jetty_end.x), jetty_end.y)
+  from_jetty = center - nearest_on_jetty(center)
   against_jetty = max(radius + jetty_width / 2.0 - from_jetty.length(), 0.0)
   direction(from_jetty.angle()) * against_jetty + from_shore * aground
 }

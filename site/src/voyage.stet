@@ -69,8 +69,12 @@ pub fn Voyage.advance(edit self, hull: Hull, currents: [Vortex], seconds: F64) -
     return :fetched(@adrift.remove(index).thing)
   }
 
-  @is_home = @adrift.is_empty() and distance(hull, bay.jetty_end) < reach + bay.jetty_width
+  @is_home = @adrift.is_empty() and is_at_jetty(hull)
   if @is_home { :home } else { none }
+}
+
+fn is_at_jetty(hull: Hull) -> Bool {
+  distance(hull, bay.nearest_on_jetty(hull.position)) < reach + bay.jetty_width
 }
 
 fn distance(hull: Hull, point: Vector) -> F64 { point.distance_to(hull.nearest_on_keel(point)) }
