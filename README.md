@@ -48,11 +48,12 @@ Spin is a whole number, and clockwise is positive. These are proved, for any ste
 - Show spin paints one token for each eddy and each surface. It's given that spin to write, at that
   eddy's place, except that an eddy of one unit is a plain dot.
 - You aren't home while anything is still adrift. A thing comes aboard only when it's reported as
-  fetched, and stays aboard. Getting home is reported once.
+  fetched, and stays aboard. No step that fetches nothing leaves a thing within reach. With
+  everything aboard, reaching the jetty is home, and that's reported once.
 
 The proofs count spin, and say nothing of distances or speeds. They take the code's word for which
-eddies are distant and where the flow takes them, and they stop short of the canvas and the markup.
-So these are only tested:
+eddies are distant, where the flow takes them, what's within reach and where the jetty is. They also
+stop short of the canvas and the markup. So these are only tested:
 
 - Strokes shed eddies from the trailing edge. *Distant* means what it says below, distant neighbors
   do merge, and the closest pair goes first. A stroke after a rest leaves whirls too.
@@ -69,7 +70,8 @@ So these are only tested:
 - The boat goes backward and around as described, stays put if it's left alone, and keeps its
   hull off the shore and the jetty, however it's worked. Neither thrashing nor uneven frames blow up
   the simulation.
-- What's within reach is fetched, and any part of the jetty is home.
+- Only what's within 1.5 m of the keel is fetched. Any part of the jetty is home, and open water
+  isn't.
 - The controls do what they say, and the page shows the right figures. Show spin's tokens have the
   right places, sizes and colors, and have writing on them. No test reads their digits back.
 - In a window of at least 320 by 420, or 480 by 320, everything fits and nothing overlaps. The

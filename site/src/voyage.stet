@@ -56,6 +56,10 @@ pub fn Voyage.advance(edit self, hull: Hull, currents: [Vortex], seconds: F64) -
   claim if result is some(:fetched(thing)) { not old @is_aboard(thing) }
   claim if result == :home { @is_home and not old @is_home } else { @is_home == old @is_home }
 
+  // Nothing within reach is passed by, and a boat with everything aboard is home at the jetty.
+  claim if result is none { every one in @adrift { not is_within_reach(hull, one.position) } }
+  claim (result == :home) == (old @adrift.is_empty() and not old @is_home and is_at_jetty(hull))
+
   @extend_track(hull.position)
   if @is_home { return none }
   @seconds += seconds
@@ -65,13 +69,15 @@ pub fn Voyage.advance(edit self, hull: Hull, currents: [Vortex], seconds: F64) -
       * seconds
   }
 
-  if @adrift.find_where(one => distance(hull, one.position) < reach) is some(index) {
+  if @adrift.find_where(one => is_within_reach(hull, one.position)) is some(index) {
     return :fetched(@adrift.remove(index).thing)
   }
 
   @is_home = @adrift.is_empty() and is_at_jetty(hull)
   if @is_home { :home } else { none }
 }
+
+fn is_within_reach(hull: Hull, point: Vector) -> Bool { distance(hull, point) < reach }
 
 fn is_at_jetty(hull: Hull) -> Bool {
   distance(hull, bay.nearest_on_jetty(hull.position)) < reach + bay.jetty_width
