@@ -38,7 +38,8 @@ Spin is a whole number, and clockwise is positive. These are proved, for any ste
 
 - In each fluid, the spin around the surface is always exactly opposite to that of its eddies, and
   there are never more than 120 eddies. The sums for each panel are those of the eddies.
-- Eddies change only in the boat's step, which does just three things to each fluid:
+- Until you start over, eddies change only in the boat's step, which does just three things to each
+  fluid:
   1. Its own flow carries its eddies, which changes no eddy's spin.
   2. Two distant eddies of that fluid may merge. The older gets the sum of both spins, or both vanish
      if that's 0, and every other eddy stays as it was. So merging never changes the total. From 100

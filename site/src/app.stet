@@ -5,6 +5,7 @@ import ./commands { Buttons, run_shortcut }
 import ./dialogs { Help, Homecoming }
 import ./panel { Panel }
 import ./play
+import ./scene { Scene }
 import ./stage { Stage }
 import ./wake { Wake }
 import ./wording { bearing_text, errand_text }
@@ -13,6 +14,9 @@ import ./wording { bearing_text, errand_text }
 claim never uses Wake.shed except [Boat.step]
 claim never uses Wake.move except [Boat.step]
 claim never uses Wake.merge except [Boat.step]
+
+// A fresh wake balances too, so only a new scene may swap one in.
+claim never uses Wake.new except [Scene.new]
 
 view Page() {
   <main

@@ -48,7 +48,7 @@ pub fn merge_distant(edit wake: Wake, edge: Vector) {
   claim wake.fluid == old wake.fluid
   claim is_merging(old wake.eddies, wake.eddies, edge)
 
-  // No eddy is lost or changed while it's still beside the surface.
+  // No eddy is lost or changed while it's still near the tip.
   claim every eddy in old wake.eddies {
     is_distant(eddy, edge) or any kept in wake.eddies { identical(kept, eddy) }
   }
