@@ -1,5 +1,5 @@
 // Where the controls fall, in windows of different sizes.
-import test_tabs { BoundingBox, BrowserTab, css }
+import test_tabs { BoundingBox, BrowserTab, becomes_true, css }
 import ./tabs { open_bay }
 
 with test_tabs
@@ -118,4 +118,13 @@ test "the help fits in a small window, and can be closed there" {
   expect not tab.overflows_horizontally(css("dialog"))
   tab.click("Back to the boat")
   expect tab.count(css("dialog")) == 0
+}
+
+test "on a phone that's on its side, the notice about the hat leaves the rudder's panel clear" {
+  set_time_limit(120s)
+  tab = open_bay()
+  tab.resize(740, 360)
+  tab.type("Rudder aim", "15")
+  expect becomes_true(20s, () => tab.count(css(".toast")) == 1)
+  expect gap(tab.bounding_box(css(".toast")), tab.bounding_box(css("#rudder"))) >= 0.0
 }
