@@ -1,5 +1,5 @@
 import test_tabs { css, open_blank_tab, wait }
-import ./tabs { is_stirred, ledger, open_bay, open_calm_bay }
+import ./tabs { is_stirred, ledger, open_bay, open_calm_bay, steer_by_errand }
 
 with test_tabs
 
@@ -92,8 +92,7 @@ test "someone who steers by the page's directions fetches everything and gets ho
   while not tab.is_visible("Keep drifting") and seconds < 150 {
     errand = tab.texts(css(".errand"))[0]
     errands.add("{errand.cut(',').0} {tab.count(css(".chart circle"))}")
-    aim = if errand.contains("ahead") { 0 } else if errand.contains("port") { -25 } else { 25 }
-    tab.type("Rudder aim", "{aim}")
+    steer_by_errand(tab)
     wait(1s)
     seconds += 1
   }

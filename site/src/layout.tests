@@ -1,6 +1,8 @@
 // Where the controls fall, in windows of different sizes.
-import test_tabs { BoundingBox, BrowserTab, becomes_true, css }
-import ./tabs { open_bay }
+import test_tabs { BoundingBox, BrowserTab, becomes_true, css, wait }
+import ./camera { Camera }
+import ./tabs { open_bay, steer_by_errand }
+import ./vector { Vector }
 
 with test_tabs
 
@@ -127,4 +129,42 @@ test "on a phone that's on its side, the notice about the hat leaves the rudder'
   tab.type("Rudder aim", "15")
   expect becomes_true(20s, () => tab.count(css(".toast")) == 1)
   expect gap(tab.bounding_box(css(".toast")), tab.bounding_box(css("#rudder"))) >= 0.0
+}
+
+// The camera keeps the sail and the rudder within about 2.5 m of the middle of the canvas.
+fn boat_box(tab: BrowserTab) -> BoundingBox {
+  bay = tab.bounding_box(css("#bay"))
+  corner = Camera { size: Vector(bay.width, bay.height) }.to_screen(Vector(-2.5, -2.5))
+  BoundingBox {
+    x: bay.x + corner.x,
+    y: bay.y + corner.y,
+    width: bay.width - 2.0 * corner.x,
+    height: bay.height - 2.0 * corner.y,
+  }
+}
+
+test "in any window, the longest notice is clear of the boat, the errand and every control" {
+  set_time_limit(300s)
+  tab = open_bay()
+  tab.resize(400, 500)
+  tab.type("Rudder tempo", "100")
+  for _ in 0..60 {
+    if tab.count(css(".toast", showing: "bottle")) == 1 { break }
+    steer_by_errand(tab)
+    wait(1s)
+  }
+
+  tab.click("Pause")
+  wait(500ms)
+  for height in [320, 420, 520, 521, 700, 1000] {
+    for width in [320, 390, 479, 480, 570, 670, 736, 737, 900, 1280] {
+      if width < 480 and height < 420 { continue }
+      tab.resize(width, height)
+      notice = tab.bounding_box(css(".toast", showing: "bottle"))
+      expect_in_window(notice, width, height)
+      for other in tab.bounding_boxes(css(".errand, .glass")) + [boat_box(tab)] {
+        expect gap(notice, other) >= 0.0
+      }
+    }
+  }
 }

@@ -26,3 +26,10 @@ pub fn ledger(tab: BrowserTab, part: Str) -> List<Int> {
 pub fn is_stirred(tab: BrowserTab, part: Str) -> Bool {
   ledger(tab, part).any(spin => spin.abs() > 15)
 }
+
+// Aims the rudder the way that the page says to go.
+pub fn steer_by_errand(tab: BrowserTab) {
+  errand = tab.texts(css(".errand"))[0]
+  aim = if errand.contains("ahead") { 0 } else if errand.contains("port") { -25 } else { 25 }
+  tab.type("Rudder aim", "{aim}")
+}
