@@ -76,7 +76,8 @@ stop short of the canvas and the markup. So these are only tested:
 - The controls do what they say, and the page shows the right figures. Show spin's tokens have the
   right places, sizes and colors, and have writing on them. No test reads their digits back.
 - In a window of at least 320 by 420, or 480 by 320, everything fits and nothing overlaps. The
-  buttons fall in even rows, clear of the panels, and the labels under the figures stay apart.
+  buttons fall in even rows, clear of the panels, and the labels under the figures stay apart. The
+  notice that something's been fetched is clear of the boat, the errand and the controls.
 
 That the spin to be shed is a finite number is checked on every step, which panics if it isn't.
 

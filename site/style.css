@@ -120,4 +120,11 @@ dialog .stats { display: grid; grid-template-columns: repeat(3, 1fr); gap: 1rem 
 dialog p { color: inherit }
 dialog h2 { outline: none; font-size: 1.6rem }
 
-.toasts { --toasts-inset: 12rem 1rem auto auto }
+/* A notice takes the place of the title, which is all that a small screen can spare. */
+.toasts { --toasts-inset: 0.5rem auto auto 1rem; width: min(26rem, 100vw - 7.2rem, 74vw - 1rem); padding: 0 }
+main:has(.toast) :is(h1, .hint) { opacity: 0 }
+
+@media (max-width: 46rem), (max-height: 520px) {
+  .toasts { --toasts-inset: 0 auto auto 0.4rem }
+  .toast { gap: 0.2rem; padding: 0.3rem 0.5rem; font-size: 0.75rem; line-height: 1.25 }
+}
