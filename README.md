@@ -27,10 +27,17 @@ changing how the air is modeled?
 
 - Sweeping the sail out to the beam paddles air toward the bow. So below 35 strokes a minute, a drag
   that flings it more than 70° and holds it there, or swings it well past the beam, can lose ground:
-  up to 2 m in 15 seconds at 75°, and 8 m at 175°.
+  up to 2 m in 15 seconds out to 90°, and 8 m at 175°. Past 120°, most such drags do.
 - A sail that's flung 50° to 75° and held, at 42 strokes a minute or fewer, is sometimes caught in
-  its own eddies. In random trials, about 1 such run in 2,500 missed the 2 m from 35 up, and about
-  as many slower ones lost ground, by under 1 m.
+  its own eddies, and then misses the 2 m or loses a little ground. It's rare: 1 of 17,000 random
+  runs did, losing 7 cm at 64° and 33 strokes a minute.
+
+And two questions about the controls:
+
+- Should A and D go by their letters? They go by their places on a QWERTY keyboard, so on a French
+  one it's Q and D that work, though the page says A and D.
+- Should the panels fold away in a small window? They and the buttons float over the bay, so on a
+  small phone that's on its side they hide part of the boat. At 480 by 320, that's the rudder.
 
 ## The rules
 
@@ -53,8 +60,9 @@ Spin is a whole number, and clockwise is positive. These are proved, for any ste
   everything aboard, reaching the jetty is home, and that's reported once.
 
 The proofs count spin, and say nothing of distances or speeds. They take the code's word for which
-eddies are distant, where the flow takes them, what's within reach and where the jetty is. They also
-stop short of the canvas and the markup. So these are only tested:
+eddies are distant, where the flow takes them, what's within reach and where the jetty is. They
+don't say where a merged eddy lies or how wide it is, and they stop short of the canvas and the
+markup. So these are only tested:
 
 - Strokes shed eddies from the trailing edge. *Distant* means what it says below, distant neighbors
   do merge, and the closest pair goes first. A stroke after a rest leaves whirls too.
@@ -75,18 +83,18 @@ stop short of the canvas and the markup. So these are only tested:
   isn't.
 - The controls do what they say, and the page shows the right figures. Show spin's tokens have the
   right places, sizes and colors, and have writing on them. No test reads their digits back.
-- In a window of at least 320 by 420, or 480 by 320, everything fits and nothing overlaps. The
-  buttons fall in even rows, clear of the panels, and the labels under the figures stay apart. The
-  notice that something's been fetched is clear of the boat, the errand and the controls.
+- In a window of at least 320 by 420, or 480 by 320, everything fits and no two controls overlap.
+  The buttons fall in even rows, clear of the panels, and the labels under the figures stay apart.
+  The notice that something's been fetched is clear of the boat, the errand and the controls.
 
 That the spin to be shed is a finite number is checked on every step, which panics if it isn't.
 
 ## Choices that the brief left open
 
 - An eddy is *distant* once it's 0.6 m from the tip of its surface, counting how far its core has
-  spread. The older and further off two eddies are, the wider the gap across which they merge.
-  The closest such pair merges, one pair in a step. From 100 eddies up, it merges however far apart
-  it is, to make room.
+  spread, so one that's right by the mast is distant too. The older and further off two eddies are,
+  the wider the gap across which they merge. The closest such pair merges, one pair in a step. From
+  100 eddies up, it merges however far apart it is, to make room.
 - An eddy doesn't merge with one that's over four times as wide, unless room has to be made and
   there's no other distant pair. So a faded eddy leaves new whirls alone.
 - Eddies never lose spin. They fade by spreading, and vanish only by merging with their opposites.
@@ -99,7 +107,7 @@ That the spin to be shed is a finite number is checked on every step, which pani
   that crosses within one frame is taken to have gone straight.
 - A boat that's sculled straight into the corner by the jetty may stay there. Turn, or back out.
 - It's a toy. Both fluids are flat sheets whose eddies take no notice of the hull or the shore, and
-  the weights and drags were chosen for feel.
+  the weights and drags were chosen for feel. The boom and the rudder can swing over land.
 
 ## The code
 
