@@ -57,7 +57,10 @@ pub fn Voyage.advance(edit self, hull: Hull, currents: [Vortex], seconds: F64) -
   claim if result == :home { @is_home and not old @is_home } else { @is_home == old @is_home }
 
   // Nothing within reach is passed by, and a boat with everything aboard is home at the jetty.
-  claim if result is none { every one in @adrift { not is_within_reach(hull, one.position) } }
+  claim if result is none {
+    every one in @adrift { not is_within_reach(hull, one.position) }
+  }
+
   claim (result == :home) == (old @adrift.is_empty() and not old @is_home and is_at_jetty(hull))
 
   @extend_track(hull.position)
