@@ -27,7 +27,7 @@ changing how the air is modeled?
 
 - Sweeping the sail out to the beam paddles air toward the bow. So below 35 strokes a minute, a drag
   that flings it more than 70° and holds it there, or swings it well past the beam, can lose ground:
-  up to 2 m in 15 seconds out to 90°, and 8 m at 175°. Past 120°, most such drags do.
+  up to about 2 m in 15 seconds at 90°, and 8 m at 175°. Past 120°, most such drags do.
 - A sail that's flung 50° to 75° and held, at 42 strokes a minute or fewer, is sometimes caught in
   its own eddies, and then misses the 2 m or loses a little ground. It's rare: 1 of 17,000 random
   runs did, losing 7 cm at 64° and 33 strokes a minute.
@@ -56,8 +56,8 @@ Spin is a whole number, and clockwise is positive. These are proved, for any ste
 - Show spin paints one token for each eddy and each surface. It's given that spin to write, at that
   eddy's place, except that an eddy of one unit is a plain dot.
 - You aren't home while anything is still adrift. A thing comes aboard only when it's reported as
-  fetched, and stays aboard. No step that fetches nothing leaves a thing within reach. With
-  everything aboard, reaching the jetty is home, and that's reported once.
+  fetched, and stays aboard. Whenever things are within reach, one is fetched. With everything
+  aboard, reaching the jetty is home, and that's reported once.
 
 The proofs count spin, and say nothing of distances or speeds. They take the code's word for which
 eddies are distant, where the flow takes them, what's within reach and where the jetty is. They
