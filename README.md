@@ -20,24 +20,21 @@ It's a web page written in Stet, whose pages are experimental. It has only been 
   when the page opens, unless your device asks for less motion. Choosing a tempo turns one on.
 - **Show spin** (N) marks the eddies with their spins. P pauses, and ? opens the help.
 
-## Open
+## Limits
 
-Two kinds of drag fall short of "swinging about astern goes ahead". Should they, or is it worth
-changing how the air is modeled?
-
-- Sweeping the sail out to the beam paddles air toward the bow. So below 35 strokes a minute, a drag
-  that flings it more than 70° and holds it there, or swings it well past the beam, can lose ground:
-  up to about 2 m in 15 seconds at 90°, and 8 m at 175°. Past 120°, most such drags do.
-- A sail that's flung 50° to 75° and held, at 42 strokes a minute or fewer, is sometimes caught in
-  its own eddies, and then misses the 2 m or loses a little ground. It's rare: 1 of 17,000 random
-  runs did, losing 7 cm at 64° and 33 strokes a minute.
-
-And two questions about the controls:
-
-- Should A and D go by their letters? They go by their places on a QWERTY keyboard, so on a French
-  one it's Q and D that work, though the page says A and D.
-- Should the panels fold away in a small window? They and the buttons float over the bay, so on a
-  small phone that's on its side they hide part of the boat. At 480 by 320, that's the rudder.
+- The 2 m that the sail gains in 15 seconds is for drags of 25° or more to each side, where the
+  switch swings about 30°. A narrower one goes ahead more slowly.
+- Slow, wide drags may lose ground, since sweeping the sail out to the beam paddles air toward the
+  bow. Below 35 strokes a minute, one that flings it more than 70° and holds it there, or swings it
+  well past the beam, can lose about 2 m in 15 seconds at 90°, and 8 m at 175°. Past 120°, most do.
+- A slow fling may be caught in its own eddies. A sail that's flung 50° to 75° and held, at 42
+  strokes a minute or fewer, then misses the 2 m or loses a little ground. 1 of 17,000 random runs
+  did, by 7 cm.
+- A sail that's aimed abeam is for turning, and not for going ahead.
+- The steering keys go by their places on a QWERTY keyboard. On a French one it's Q and D that work,
+  though the page says A and D.
+- The panels don't fold away. They and the buttons float over the bay, so on a small phone that's on
+  its side they hide part of the boat. At 480 by 320, that's the rudder.
 
 ## The rules
 
@@ -71,7 +68,7 @@ markup. So these are only tested:
   lift, to within a tenth. With no eddies nearby, a surface is pushed by just the momentum that it
   gives the fluid.
 - Swinging either part evenly about astern takes the boat ahead, by the switch, the keys or a drag,
-  at 20 to 165 frames a second, apart from the drags under Open. From rest, and from 35 strokes a
+  at 20 to 165 frames a second, apart from the drags under Limits. From rest, and from 35 strokes a
   minute up, the sail gains at least 2 m in 15 seconds along the way that the bow points. The drags
   that are tried go up to 175° to each side, and are eased, steady, or flung in as little as a tenth
   of a second. Faster isn't always better. Brisk strokes also bring a boat that's backing ahead
@@ -101,8 +98,6 @@ That the spin to be shed is a finite number is checked on every step, which pani
   If a fluid already has 120, new spin goes to its newest eddy.
 - The trailing edge is the tip, unless the surface is going backward faster than its tip is being
   swung. Then it sheds at its pivot.
-- A drag can be of any width, so *swinging about astern* needs limits. The 2 m is for a drag of 25°
-  or more to each side, where the switch swings about 30°. A narrower one goes ahead more slowly.
 - The boom goes around the mast the way that the pointer went, even if that's the long way. A pointer
   that crosses within one frame is taken to have gone straight.
 - A boat that's sculled straight into the corner by the jetty may stay there. Turn, or back out.

@@ -213,7 +213,7 @@ type WideSweep = Int where 25 <= it <= 175
 // In hundredths of a second.
 type Crossing = Int where 10 <= it <= 200
 
-// On rare runs a fling falls short, as README.md says under Open. None of those is left out here.
+// On rare runs a fling falls short, as README.md says under Limits. None of those is left out here.
 test "from 35 strokes a minute up, a drag of 25° or more gains 2 m, whether it's eased or flung" (
   tempo: BriskTempo,
   sweep: WideSweep,
