@@ -20,6 +20,30 @@ It's a web page written in Stet, whose pages are experimental. It has only been 
   when the page opens, unless your device asks for less motion. Choosing a tempo turns one on.
 - **Show spin** (N) marks the eddies with their spins. P pauses, and ? opens the help.
 
+## Racing your ghost
+
+- **The clock** starts when the sail or the rudder first moves, and stops at home. It stands still
+  during Pause and Help, and in a hidden tab. Times are rounded down to tenths, and compared as
+  shown. Start over and Sail again keep both Tempos.
+- **The best** is the first voyage home, until a faster one from any tab replaces it. One that's
+  abandoned never counts, and nor does one of ten minutes or more. It's kept in this browser, where
+  an unreadable one counts as none. One that can't be saved lasts until the page closes.
+  **Forget best**, in the help, asks first and then removes it and its ghost.
+- **The ghost** sails the best again, on the bay and the chart. At each time on the clock it lies
+  within 10 cm of where that boat lay, with its heading, sail and rudder within 10°. It waits where
+  it got home, and goes once you're home. **Show ghost** (G) hides or shows it.
+- **The splits** compare your first fetch with the best's first, and so on, whichever things those
+  were. Each notice gives its gap, and the homecoming lists them all. A voyage races the best that
+  stood when its clock started, but is a "New best" only if it beats the one that stands at the end.
+
+These must always hold:
+
+- The ghost changes nothing. The same strokes give the same boat, eddies and time, with or without
+  it.
+- The best's times and its ghost come from one whole voyage that got home. Until it's forgotten, the
+  best only ever gets faster.
+- The ghost never gains or loses on the clock, however the race is paused or the frames fall.
+
 ## Limits
 
 - The 2 m that the sail gains in 15 seconds is for drags of 25° or more to each side, where the
