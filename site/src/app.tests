@@ -43,6 +43,17 @@ test "pausing holds everything, and starting over leaves a dead calm" {
   expect ledger(tab, "sail") + ledger(tab, "rudder") == List.filled(8, 0)
 }
 
+test "starting over keeps both tempos, but not the aims or the switches" {
+  tab = open_bay()
+  for (slider, amount) in [("Sail tempo", 80), ("Rudder tempo", 150), ("Sail aim", 45)] {
+    tab.type(slider, "{amount}")
+  }
+
+  tab.click("Start over")
+  expect tab.texts(css(".reading")) == ["80 a minute", "astern", "150 a minute", "astern"]
+  expect not tab.is_checked("Keep flapping") and not tab.is_checked("Keep waggling")
+}
+
 test "nothing rocks by itself for someone who has asked for less motion" {
   tab = open_blank_tab()
   tab.set_reduced_motion(true)

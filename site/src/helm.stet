@@ -47,6 +47,14 @@ pub fn Helm.new(is_rocking: Bool) -> Helm {
   Helm { sail: Rhythm { is_rocking, tempo: 35 }, rudder: Rhythm { is_rocking, tempo: 60 } }
 }
 
+// Everything is let go, switched off and aimed astern, and only the tempos are kept.
+pub fn Helm.at_rest(self) -> Helm {
+  Helm {
+    sail: Rhythm { is_rocking: false, tempo: @sail.tempo },
+    rudder: Rhythm { is_rocking: false, tempo: @rudder.tempo },
+  }
+}
+
 pub fn Helm.rhythm(self, part: Part) -> edit Rhythm {
   if part == :sail { @sail } else { @rudder }
 }

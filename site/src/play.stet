@@ -38,7 +38,7 @@ pub fn close_dialog() { @open_dialog = none }
 
 pub fn start_over() {
   @scene = Scene(@scene.camera.size)
-  @helm = Helm(false)
+  @helm = @helm.at_rest()
   @is_paused = false
   close_dialog()
 }
