@@ -69,6 +69,19 @@ main > header p { max-width: 32rem; margin: 0.3rem 0 0 }
 .errand { font-size: 1.05rem }
 .errand strong { color: #f2c55c }
 
+/* The corner never makes its row taller. Where it's short of room, the chart shrinks. */
+.corner {
+  grid-area: chart;
+  justify-self: end;
+  display: flex;
+  flex-direction: column;
+  gap: 0.15rem;
+  width: min(100%, 10rem, 26vmin);
+  height: 0;
+  min-height: 100%;
+  pointer-events: none;
+}
+
 #sail { grid-area: sail }
 #rudder { grid-area: rudder }
 

@@ -6,6 +6,7 @@ import ./dialogs { Help, Homecoming }
 import ./panel { Panel }
 import ./play
 import ./scene { Scene }
+import ./scoreboard { Scoreboard }
 import ./stage { Stage }
 import ./wake { Wake }
 import ./wording { bearing_text, errand_text }
@@ -35,7 +36,10 @@ view Page() {
       </p>
       <Errand/>
     </header>
-    <Chart/>
+    <div class="corner">
+      <Chart/>
+      <Scoreboard/>
+    </div>
     <Panel part={:sail}/>
     <Panel part={:rudder}/>
     <Buttons/>

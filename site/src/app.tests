@@ -1,5 +1,5 @@
 import test_tabs { css, open_blank_tab, wait }
-import ./tabs { is_stirred, ledger, open_bay, open_calm_bay, steer_by_errand }
+import ./tabs { clock, is_stirred, ledger, open_bay, open_calm_bay, steer_by_errand, tenths_in }
 
 with test_tabs
 
@@ -115,8 +115,7 @@ test "someone who steers by the page's directions fetches everything and gets ho
     "Head home to the jetty 0",
   ])
   [time, distance, pops] = tab.texts(css("dialog dd")) else panic("there should be three figures")
-  (minutes, rest) = time.cut(':')
-  expect (60 * (minutes.to_int() else 0) + (rest?.to_int() else 0) - seconds).abs() <= 1
+  expect (tenths_in(time) / 10 - seconds).abs() <= 1
 
   // The course is 49 meters by straight lines, less the reach at each turn. Each of the sail's 35
   // strokes a minute pops it.
@@ -126,7 +125,7 @@ test "someone who steers by the page's directions fetches everything and gets ho
   tab.click("Keep drifting")
   wait(1s)
   expect tab.texts(css(".errand")) == ["You're home, and the bay is yours to stir."]
-  expect not tab.is_visible("Keep drifting")
+  expect not tab.is_visible("Keep drifting") and clock(tab) == tenths_in(time)
   tab.click("Start over")
   expect tab.count(css(".chart circle")) == 3
 }

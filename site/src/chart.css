@@ -1,13 +1,12 @@
 .chart {
-  grid-area: chart;
-  place-self: start end;
-  width: min(100%, 10rem, 26vmin);
+  display: flex;
+  flex-direction: column;
+  min-height: 0;
   margin: 0;
   padding: 0.4rem;
-  pointer-events: none;
 }
 
-svg { display: block; width: 100% }
+svg { display: block; width: 100%; min-height: 0 }
 .waterline { fill: #14505e; stroke: #a39674; stroke-width: 0.4 }
 .jetty { stroke: #c98d4e; stroke-width: 1.4 }
 .track { fill: none; stroke: rgb(255 255 255 / 0.55); stroke-width: 0.3 }

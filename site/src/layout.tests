@@ -75,9 +75,9 @@ fn expect_in_window(box: BoundingBox, width: Int, height: Int) {
 fn expect_everything_fits(tab: BrowserTab, width: Int, height: Int) {
   tab.resize(width, height)
 
-  // That's the title, the errand, the chart, two panels and four buttons.
+  // That's the title, the errand, the chart, the clock, two panels and four buttons.
   boxes = tab.bounding_boxes(css("h1, .errand, .glass"))
-  expect boxes.size == 9
+  expect boxes.size == 10
   for i, box in boxes {
     expect_in_window(box, width, height)
     for other in boxes[..i] { expect gap(box, other) >= 0.0 }

@@ -4,8 +4,10 @@ import ./camera { Camera, focus }
 import ./helm { Helm }
 import ./hull { Hull }
 import ./lilies { Lily }
+import ./logbook { Logbook }
 import ./mist { Mist }
 import ./pollen { Pollen }
+import ./pose { Pose }
 import ./vector { Vector }
 import ./voyage { News, Voyage }
 
@@ -16,6 +18,7 @@ pub data Scene {
   pollen: Pollen,
   lilies: List<Lily>,
   voyage: Voyage,
+  logbook: Logbook,
 }
 
 pub fn Scene.new(screen_size: Vector) -> Scene {
@@ -27,6 +30,7 @@ pub fn Scene.new(screen_size: Vector) -> Scene {
     pollen: Pollen(camera, boat.water.tip()),
     lilies: lilies.plant(),
     voyage: Voyage(hull.position),
+    logbook: Logbook(Pose.of(boat)),
     boat,
     camera,
   }
@@ -38,7 +42,9 @@ pub fn Scene.advance(edit self, edit helm: Helm, seconds: F64) -> News? {
   currents = @boat.water.vortices()
   @pollen.advance(currents, @boat.water.tip(), @camera, seconds)
   for edit lily in @lilies { lily.advance(currents, @boat.hull, seconds) }
-  @voyage.advance(@boat.hull, currents, seconds)
+  news = @voyage.advance(@boat.hull, currents, seconds)
+  @logbook.enter(Pose.of(@boat), news, (seconds * 1_000_000.0).round().to_int_clamped())
+  news
 }
 
 fn Scene.move_boat(edit self, edit helm: Helm, seconds: F64) {

@@ -1,5 +1,5 @@
 // What the page tests share.
-import test_tabs { BrowserTab, css, open_tab, wait }
+import test_tabs { BrowserTab, css, open_tab, role, wait }
 
 // In a window of 900 by 900, a meter is 60 pixels. The boat begins with its mast at 539, 389 and
 // its rudder's pivot at 393, 489.
@@ -33,3 +33,11 @@ pub fn steer_by_errand(tab: BrowserTab) {
   aim = if errand.contains("ahead") { 0 } else if errand.contains("port") { -25 } else { 25 }
   tab.type("Rudder aim", "{aim}")
 }
+
+// Reads a time such as 1:15.1.
+pub fn tenths_in(time: Str) -> Int {
+  (minutes, some(seconds)) = time.replace(".", "").cut(':') else panic("not a time")
+  600 * (minutes.to_int() else panic("no minutes")) + (seconds.to_int() else panic("no seconds"))
+}
+
+pub fn clock(tab: BrowserTab) -> Int { tenths_in(tab.texts(role(:timer))[0]) }

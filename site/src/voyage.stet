@@ -22,7 +22,8 @@ pub data Flotsam { key thing: Thing, position: Vector }
 pub type Voyage {
   pub readonly adrift: List<Flotsam>,
   pub readonly track: List<Vector>,
-  // The clock and the log stop once the boat is home.
+  // These stop once the boat is home. Unlike the race's clock, the seconds don't wait for a stroke,
+  // since things bob by them.
   pub readonly seconds: F64 = 0.0,
   pub readonly meters: F64 = 0.0,
   pub readonly is_home: Bool = false,

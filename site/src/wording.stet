@@ -1,4 +1,5 @@
 // How the page puts its figures into words.
+import ./logbook { Tenths }
 import ./vector { Vector }
 import ./voyage { Voyage }
 
@@ -27,9 +28,8 @@ pub fn speed_text(meters_a_second: F64) -> Text {
   "{knots.abs().to_fixed(1)} knots {if knots > 0.0 { "ahead" } else { "astern" }}"
 }
 
-pub fn clock_text(seconds: F64) -> Text {
-  whole = seconds.floor().to_int_clamped()
-  "{whole / 60}:{(whole % 60).zero_pad(2)}"
+pub fn clock_text(time: Tenths) -> Text {
+  "{time / 600}:{(time / 10 % 60).zero_pad(2)}.{time % 10}"
 }
 
 pub fn errand_text(voyage: Voyage) -> Text {

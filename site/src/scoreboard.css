@@ -1,0 +1,13 @@
+.clock {
+  flex: none;
+  display: flex;
+  flex-wrap: wrap;
+  justify-content: center;
+  align-items: baseline;
+  column-gap: 0.4em;
+  margin: 0;
+  font-size: clamp(0.7rem, 2.2vmin, 1rem);
+  font-variant-numeric: tabular-nums;
+  line-height: 1.3;
+  white-space: nowrap;
+}
