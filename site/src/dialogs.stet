@@ -2,7 +2,8 @@ import widgets/dialog { Dialog }
 import widgets/shortcuts
 import ./commands
 import ./play
-import ./wording { clock_text }
+import ./racing
+import ./wording { clock_text, verdict_text }
 
 pub view Homecoming() {
   <Dialog aria-label="Home" on.close={play.close_dialog()}>
@@ -12,6 +13,7 @@ pub view Homecoming() {
       <div><dt>"Distance"</dt><dd>"{play.scene.voyage.meters.to_fixed(0)} m"</dd></div>
       <div><dt>"Sail pops"</dt><dd>{play.scene.boat.cloth.pops}</dd></div>
     </dl>
+    if racing.verdict is some(verdict) { <p class="verdict">{verdict_text(verdict, racing.race)}</p> }
     <div class="row">
       <button class="primary" on.click={play.close_dialog()}>"Keep drifting"</button>
       <button on.click={play.start_over()}>"Sail again"</button>

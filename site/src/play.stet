@@ -1,6 +1,7 @@
 // The page's state, and everything that the player can do to it.
 import widgets/toasts
 import ./helm { Helm }
+import ./racing
 import ./scene { Scene }
 import ./spar { Part }
 import ./vector { Vector }
@@ -22,10 +23,15 @@ var hovered_pixel: Vector? = none
 
 pub fn advance(seconds: F64) {
   if @is_paused or @open_dialog is not none { return }
-  news = @scene.advance(edit @helm, min(seconds, longest_frame)) else return
-  match news {
+  had_started = @scene.logbook.has_started
+  news = @scene.advance(edit @helm, min(seconds, longest_frame))
+  if @scene.logbook.has_started and not had_started { racing.set_off() }
+  match (news else return) {
     :fetched(thing) => toasts.show(thing.remark, kind: :success)
-    :home => show_dialog(:homecoming)
+    :home => {
+      racing.finish(@scene.logbook)
+      show_dialog(:homecoming)
+    }
   }
 }
 
@@ -39,6 +45,7 @@ pub fn close_dialog() { @open_dialog = none }
 pub fn start_over() {
   @scene = Scene(@scene.camera.size)
   @helm = @helm.at_rest()
+  racing.line_up()
   @is_paused = false
   close_dialog()
 }

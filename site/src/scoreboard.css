@@ -11,3 +11,5 @@
   line-height: 1.3;
   white-space: nowrap;
 }
+
+.best { color: var(--faint); font-size: 0.8em }

@@ -1,5 +1,5 @@
 // What the page tests share.
-import test_tabs { BrowserTab, css, open_tab, role, wait }
+import test_tabs { BrowserTab, css, open_blank_tab, open_tab, role, wait }
 
 // In a window of 900 by 900, a meter is 60 pixels. The boat begins with its mast at 539, 389 and
 // its rudder's pivot at 393, 489.
@@ -41,3 +41,39 @@ pub fn tenths_in(time: Str) -> Int {
 }
 
 pub fn clock(tab: BrowserTab) -> Int { tenths_in(tab.texts(role(:timer))[0]) }
+
+pub const best_key = "best-voyage"
+
+// A small, calm bay, which is quick to paint, with this text as its saved best.
+pub fn open_against(saved: Str?) -> BrowserTab {
+  tab = open_blank_tab()
+  tab.store(:local, best_key, saved)
+  tab.resize(400, 500)
+  tab.visit("/")
+  tab.set_frame_rate(20)
+  tab.click("Start over")
+  wait(100ms)
+  tab
+}
+
+pub fn best_text(tab: BrowserTab) -> Text? { tab.texts(css(".best")).first() }
+
+// Steers by the errand at the rudder's fastest tempo, and gives the notices that it saw.
+pub fn sail_until(tab: BrowserTab, is_done: fn() -> Bool) -> List<Text> {
+  tab.type("Rudder tempo", "150")
+  var notices = List<Text>()
+  for _ in 0..70 {
+    if is_done() { return notices }
+    steer_by_errand(tab)
+    wait(1s)
+    for notice in tab.texts(css(".toast")) {
+      if not notices.has(notice) { notices.push(notice) }
+    }
+  }
+
+  panic("the voyage took too long")
+}
+
+pub fn sail_home(tab: BrowserTab) -> List<Text> {
+  sail_until(tab, () => tab.is_visible("Keep drifting"))
+}

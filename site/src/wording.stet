@@ -1,5 +1,6 @@
 // How the page puts its figures into words.
 import ./logbook { Tenths }
+import ./race { Race, Verdict }
 import ./vector { Vector }
 import ./voyage { Voyage }
 
@@ -30,6 +31,19 @@ pub fn speed_text(meters_a_second: F64) -> Text {
 
 pub fn clock_text(time: Tenths) -> Text {
   "{time / 600}:{(time / 10 % 60).zero_pad(2)}.{time % 10}"
+}
+
+pub fn verdict_text(verdict: Verdict, race: Race) -> Text {
+  match verdict {
+    :new_best if race.is_unsaved => "New best! It's not saved, so it lasts only until this page closes."
+    :new_best => "New best!"
+    :too_long => "A voyage of ten minutes or more doesn't count."
+    :no_faster => {
+      best = race.best?.time() else return "The best has been forgotten."
+      if race.rival()?.time() == best { return "The best is still {clock_text(best)}." }
+      "The best is now {clock_text(best)}, sailed in another tab."
+    }
+  }
 }
 
 pub fn errand_text(voyage: Voyage) -> Text {
