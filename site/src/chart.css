@@ -11,6 +11,7 @@ svg { display: block; width: 100%; min-height: 0 }
 .jetty { stroke: #c98d4e; stroke-width: 1.4 }
 .track { fill: none; stroke: rgb(255 255 255 / 0.55); stroke-width: 0.3 }
 circle { fill: #f2c55c }
-path { fill: #fff }
+.boat { fill: #fff }
+.ghost-boat { fill: rgb(205 235 255 / 0.25); stroke: rgb(220 242 255 / 0.7); stroke-width: 0.3 }
 
 figcaption { margin: 0; color: var(--faint); font-size: clamp(0.62rem, 2vmin, 0.8rem); text-align: center; white-space: nowrap }

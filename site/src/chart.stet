@@ -1,4 +1,4 @@
-// A small chart of the whole bay, with the boat's track and what's still adrift.
+// A small chart of the whole bay, with the boat's track, its ghost and what's still adrift.
 import ./bay
 import ./play
 import ./vector { Vector }
@@ -21,11 +21,19 @@ pub view Chart() {
       for one in play.scene.voyage.adrift {
         <circle cx={one.position.x.round_to(1)} cy={one.position.y.round_to(1)} r="0.9"/>
       }
-      <path
-        d="M2.6 0Q1 1.5 -2 1V-1Q1 -1.5 2.6 0"
-        transform="translate({@hull.position.x.to_fixed(1)} {@hull.position.y.to_fixed(1)}) rotate({@hull.heading.to_degrees().to_fixed(0)})"
-      />
+      if play.ghost is some(ghost) {
+        <Dinghy class="ghost-boat" position={ghost.position} heading={ghost.heading}/>
+      }
+      <Dinghy class="boat" position={@hull.position} heading={@hull.heading}/>
     </svg>
     <figcaption>{speed_text(@hull.headway())}</figcaption>
   </figure>
+}
+
+view Dinghy(position: Vector, heading: F64, ...path) {
+  <path
+    ...
+    d="M2.6 0Q1 1.5 -2 1V-1Q1 -1.5 2.6 0"
+    transform="translate({position.x.to_fixed(2)} {position.y.to_fixed(2)}) rotate({heading.to_degrees().to_fixed(0)})"
+  />
 }

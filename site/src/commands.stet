@@ -2,10 +2,11 @@
 import widgets/shortcuts { Command, Listener }
 import ./play
 
-pub type Action = show_spin | pause | help
+pub type Action = show_spin | show_ghost | pause | help
 
 pub const commands = [
   Command { id: Action.show_spin, label: "Show spin as numbers", keys: "n" },
+  Command { id: Action.show_ghost, label: "Show ghost", keys: "g" },
   Command { id: Action.pause, label: "Pause or resume", keys: "p" },
   Command { id: Action.help, label: "Open this help", keys: "?" },
 ]
@@ -17,6 +18,7 @@ pub fn run_shortcut(event: KeyEvent) {
   chosen = @listener.press(event, commands) else return
   match chosen {
     :show_spin => play.toggle_spin()
+    :show_ghost => play.toggle_ghost()
     :pause => play.toggle_pause()
     :help => play.show_dialog(:help)
   }

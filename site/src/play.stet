@@ -1,6 +1,7 @@
 // The page's state, and everything that the player can do to it.
 import widgets/toasts
 import ./helm { Helm }
+import ./pose { Pose }
 import ./racing
 import ./scene { Scene }
 import ./spar { Part }
@@ -19,7 +20,10 @@ pub type Dialog = homecoming | help
 pub var open_dialog: Dialog? = none
 pub var is_paused = false
 pub var shows_spin = false
+pub var shows_ghost = true
 var hovered_pixel: Vector? = none
+
+pub live ghost: Pose? = if @shows_ghost { racing.race.ghost(@scene.logbook) } else { none }
 
 pub fn advance(seconds: F64) {
   if @is_paused or @open_dialog is not none { return }
@@ -52,6 +56,7 @@ pub fn start_over() {
 
 pub fn toggle_pause() { @is_paused = not @is_paused }
 pub fn toggle_spin() { @shows_spin = not @shows_spin }
+pub fn toggle_ghost() { @shows_ghost = not @shows_ghost }
 
 pub fn set_rocking(part: Part, is_rocking: Bool) { @helm.rhythm(part).is_rocking = is_rocking }
 pub fn set_aim(part: Part, degrees: Int) { @helm.rhythm(part).aim = degrees }

@@ -1,6 +1,7 @@
 // Which voyage is the best, and which one is being raced.
 import ./logbook { Logbook }
 import ./passage { Passage }
+import ./pose { Pose }
 
 pub type Race {
   pub readonly best: Passage? = none,
@@ -15,6 +16,11 @@ pub fn Race.new() -> Race { Race {} }
 // The voyage that the ghost sails, and that the gaps are measured from.
 pub fn Race.rival(self) -> read Passage? {
   if @is_under_way { @best_at_start } else { @best }
+}
+
+// The ghost has no clock of its own, so it can't gain or lose on the player's.
+pub fn Race.ghost(self, logbook: Logbook) -> Pose? {
+  if logbook.is_home() { none } else { @rival()?.pose_at(logbook.clock) }
 }
 
 // A new voyage waits for its clock to start.

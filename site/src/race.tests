@@ -55,3 +55,12 @@ test "a saved best that has left storage was forgotten, so it isn't raced any mo
   race.catch_up(stored)
   expect race.best == stored and race.rival() is none
 }
+
+test "the ghost waits at the start, keeps to the player's clock, and goes once the player is home" {
+  race = racing(75_100)
+  expect race.ghost(logged([]))?.position.x == 0.0
+  expect race.ghost(logged([5000]))?.position.x == 5.0
+  expect race.ghost(logged([80_000]))?.position.x == 75.1
+  expect race.ghost(logged(home_at(60_000))) is none
+  expect Race().ghost(logged([5000])) is none
+}

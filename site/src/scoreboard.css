@@ -13,3 +13,15 @@
 }
 
 .best { color: var(--faint); font-size: 0.8em }
+
+button {
+  flex: none;
+  min-height: 1.5rem;
+  padding: 0;
+  color: var(--faint);
+  font-size: clamp(0.7rem, 2vmin, 0.82rem);
+  pointer-events: auto;
+}
+
+button:hover { border-color: var(--faint) }
+button[aria-pressed="true"] { background: #46697a; color: #fff }

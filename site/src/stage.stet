@@ -30,7 +30,7 @@ fn animate(canvas: HTMLCanvasElement) {
   var last_frame = await Window.next_frame()
   loop {
     fit_to_screen(canvas, haze)
-    picture.paint(pen, haze_pen, play.scene, play.lit_parts(), play.shows_spin)
+    picture.paint(pen, haze_pen, play.scene, play.ghost, play.lit_parts(), play.shows_spin)
     now = await Window.next_frame()
     play.advance((now - last_frame) / 1000.0)
     last_frame = now

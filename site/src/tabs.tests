@@ -77,3 +77,12 @@ pub fn sail_until(tab: BrowserTab, is_done: fn() -> Bool) -> List<Text> {
 pub fn sail_home(tab: BrowserTab) -> List<Text> {
   sail_until(tab, () => tab.is_visible("Keep drifting"))
 }
+
+// The chart's figures for a dinghy: meters east, meters south, and its heading in degrees.
+pub fn on_chart(tab: BrowserTab, selector: Str) -> List<F64> {
+  transform = tab.attribute(css(selector), "transform") else panic("it isn't placed")
+  figures = transform.replace("translate(", "").replace("rotate(", "").replace(")", "")
+  figures.words().list().map(figure => figure.to_float() else panic("not a number"))
+}
+
+pub fn has_ghost(tab: BrowserTab) -> Bool { tab.count(css(".ghost-boat")) == 1 }

@@ -38,7 +38,7 @@ pub fn paint_hull(pen: Pen, boat: Boat) {
   })
 }
 
-fn trace_hull(pen: Pen, size: F64) {
+pub fn trace_hull(pen: Pen, size: F64) {
   pen.begin_path()
   pen.move_to(-1.9 * size, -0.56 * size * size)
   pen.bezier_curve_to(-0.6, -1.0 * size * size, 1.3 * size, -0.95 * size * size, 2.1 * size, 0)

@@ -1,9 +1,11 @@
 // Paints the whole scene, from the water up.
 import browser
+import ../pose { Pose }
 import ../scene { Scene }
 import ../spar { Part }
 import ../vector { Vector }
 import ./dinghy
+import ./ghost { paint_ghost }
 import ./shapes { Pen }
 import ./shore
 import ./spin
@@ -11,7 +13,7 @@ import ./things
 import ./tracers
 import ./water
 
-pub fn paint(pen: Pen, haze_pen: Pen, scene: Scene, lit_parts: [Part], shows_spin: Bool) {
+pub fn paint(pen: Pen, haze_pen: Pen, scene: Scene, ghost: Pose?, lit_parts: [Part], shows_spin: Bool) {
   claim spin.paint_spin.calls.size == if shows_spin { 2 } else { 0 }
   claim before spin.paint_spin(_, foil) {
     identical(foil, if spin.paint_spin.calls.size == 0 { scene.boat.air } else { scene.boat.water })
@@ -28,6 +30,7 @@ pub fn paint(pen: Pen, haze_pen: Pen, scene: Scene, lit_parts: [Part], shows_spi
 
   things.paint_adrift(pen, scene.voyage, scene.boat.hull)
   shore.paint_land(pen, scene.camera)
+  if ghost is some(pose) { paint_ghost(pen, pose) }
   dinghy.paint_hull(pen, scene.boat)
   things.paint_aboard(pen, scene.voyage, scene.boat.hull)
   paint_mist(pen, haze_pen, scene)
