@@ -133,6 +133,21 @@ dialog .stats { display: grid; grid-template-columns: repeat(3, 1fr); gap: 1rem 
 dialog p { color: inherit }
 dialog h2 { outline: none; font-size: 1.6rem }
 
+.splits { --row-background: #0a2733 }
+.splits :is(th, td) { height: auto; padding-block: 0.3rem; background: none }
+
+/* The homecoming closes up, so that it fits a small window without scrolling. */
+@media (max-width: 30rem), (max-height: 520px) {
+  .homecoming { padding: 0.7rem; font-size: 0.78rem; line-height: 1.25 }
+  .homecoming > * { margin-block: 0 0.35rem }
+  .homecoming > .row { margin: 0.5rem 0 0 }
+  .homecoming h2 { font-size: 1.15rem }
+  .homecoming .stats div { gap: 0; padding: 0; border: 0 }
+  .homecoming .stats :is(dt, dd) { font-size: inherit }
+  .homecoming .stats dd { font-size: 1.15rem }
+  .splits :is(th, td) { padding: 0.15rem 0.2rem; font-size: 0.72rem }
+}
+
 /* A notice takes the place of the title, which is all that a small screen can spare. */
 .toasts { --toasts-inset: 0.5rem auto auto 1rem; width: min(26rem, 100vw - 7.2rem, 74vw - 1rem); padding: 0 }
 main:has(.toast) :is(h1, .hint) { opacity: 0 }

@@ -3,19 +3,23 @@ import widgets/shortcuts
 import ./commands
 import ./play
 import ./racing
+import ./splits { Splits }
 import ./wording { clock_text, verdict_text }
 
 pub view Homecoming() {
-  <Dialog aria-label="Home" on.close={play.close_dialog()}>
+  <Dialog class="homecoming" aria-label="Home" on.close={play.close_dialog()}>
     <h2>"Home, without a breath of wind"</h2>
     <dl class="stats">
       <div><dt>"Time"</dt><dd>{clock_text(play.scene.logbook.tenths())}</dd></div>
       <div><dt>"Distance"</dt><dd>"{play.scene.voyage.meters.to_fixed(0)} m"</dd></div>
       <div><dt>"Sail pops"</dt><dd>{play.scene.boat.cloth.pops}</dd></div>
     </dl>
-    if racing.verdict is some(verdict) { <p class="verdict">{verdict_text(verdict, racing.race)}</p> }
+    if racing.verdict is some(verdict) {
+      <p class="verdict">{verdict_text(verdict, racing.race)}</p>
+    }
+    <Splits logbook={play.scene.logbook} race={racing.race}/>
     <div class="row">
-      <button class="primary" on.click={play.close_dialog()}>"Keep drifting"</button>
+      <button class="primary" autofocus on.click={play.close_dialog()}>"Keep drifting"</button>
       <button on.click={play.start_over()}>"Sail again"</button>
     </div>
   </Dialog>

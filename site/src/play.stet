@@ -6,6 +6,7 @@ import ./racing
 import ./scene { Scene }
 import ./spar { Part }
 import ./vector { Vector }
+import ./wording { notice_text }
 
 // A hidden tab gets no frames, so a longer gap than this many seconds counts as this many.
 const longest_frame = 0.05
@@ -31,7 +32,10 @@ pub fn advance(seconds: F64) {
   news = @scene.advance(edit @helm, min(seconds, longest_frame))
   if @scene.logbook.has_started and not had_started { racing.set_off() }
   match (news else return) {
-    :fetched(thing) => toasts.show(thing.remark, kind: :success)
+    :fetched(thing) => {
+      gap = racing.race.gap(@scene.logbook, @scene.logbook.splits.size - 1)
+      toasts.show(notice_text(thing, gap), kind: :success)
+    }
     :home => {
       racing.finish(@scene.logbook)
       show_dialog(:homecoming)

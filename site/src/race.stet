@@ -23,6 +23,11 @@ pub fn Race.ghost(self, logbook: Logbook) -> Pose? {
   if logbook.is_home() { none } else { @rival()?.pose_at(logbook.clock) }
 }
 
+// How many tenths the voyage was ahead of its rival at this split, whichever things they fetched.
+pub fn Race.gap(self, logbook: Logbook, split: Int) -> Int? {
+  (try @rival()).splits[split] - logbook.splits[split]
+}
+
 // A new voyage waits for its clock to start.
 pub fn Race.line_up(edit self) {
   @is_under_way = false

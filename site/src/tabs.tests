@@ -42,7 +42,7 @@ pub fn tenths_in(time: Str) -> Int {
 
 pub fn clock(tab: BrowserTab) -> Int { tenths_in(tab.texts(role(:timer))[0]) }
 
-pub const best_key = "best-voyage"
+const best_key = "best-voyage"
 
 // A small, calm bay, which is quick to paint, with this text as its saved best.
 pub fn open_against(saved: Str?) -> BrowserTab {
@@ -66,7 +66,7 @@ pub fn sail_until(tab: BrowserTab, is_done: fn() -> Bool) -> List<Text> {
     if is_done() { return notices }
     steer_by_errand(tab)
     wait(1s)
-    for notice in tab.texts(css(".toast")) {
+    for notice in tab.texts(css(".toast")).map(text => text.replace(" ×", "")) {
       if not notices.has(notice) { notices.push(notice) }
     }
   }

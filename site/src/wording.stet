@@ -2,7 +2,7 @@
 import ./logbook { Tenths }
 import ./race { Race, Verdict }
 import ./vector { Vector }
-import ./voyage { Voyage }
+import ./voyage { Thing, Voyage }
 
 pub fn signed(spin: Int) -> Text {
   claim if spin >= 0 {
@@ -33,9 +33,20 @@ pub fn clock_text(time: Tenths) -> Text {
   "{time / 600}:{(time / 10 % 60).zero_pad(2)}.{time % 10}"
 }
 
+pub fn gap_text(tenths_ahead: Int) -> Text {
+  if tenths_ahead == 0 { return "level" }
+  tenths = tenths_ahead.abs()
+  "{tenths / 10}.{tenths % 10} s {if tenths_ahead > 0 { "ahead" } else { "behind" }}"
+}
+
+pub fn notice_text(thing: Thing, gap: Int?) -> Text {
+  if gap is some(tenths) { "{thing.remark} ({gap_text(tenths)})" } else { thing.remark }
+}
+
 pub fn verdict_text(verdict: Verdict, race: Race) -> Text {
   match verdict {
-    :new_best if race.is_unsaved => "New best! It's not saved, so it lasts only until this page closes."
+    :new_best if race.is_unsaved =>
+      "New best! It's not saved, so it lasts only until this page closes."
     :new_best => "New best!"
     :too_long => "A voyage of ten minutes or more doesn't count."
     :no_faster => {

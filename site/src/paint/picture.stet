@@ -13,7 +13,14 @@ import ./things
 import ./tracers
 import ./water
 
-pub fn paint(pen: Pen, haze_pen: Pen, scene: Scene, ghost: Pose?, lit_parts: [Part], shows_spin: Bool) {
+pub fn paint(
+  pen: Pen,
+  haze_pen: Pen,
+  scene: Scene,
+  ghost: Pose?,
+  lit_parts: [Part],
+  shows_spin: Bool,
+) {
   claim spin.paint_spin.calls.size == if shows_spin { 2 } else { 0 }
   claim before spin.paint_spin(_, foil) {
     identical(foil, if spin.paint_spin.calls.size == 0 { scene.boat.air } else { scene.boat.water })
