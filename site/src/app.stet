@@ -1,3 +1,4 @@
+import widgets/dialog { ConfirmDialog }
 import widgets/toasts { ToastList }
 import ./boat { Boat }
 import ./chart { Chart }
@@ -45,6 +46,7 @@ view Page() {
     <Buttons/>
     if play.open_dialog == :homecoming { <Homecoming/> }
     if play.open_dialog == :help { <Help/> }
+    <ConfirmDialog/>
     <ToastList/>
   </main>
 }

@@ -47,9 +47,31 @@ pub view Help() {
       "around the surface that shed it, so each panel's figures add up to 0. "
       <em>"Show spin"</em> " marks the eddies, solid in the air and hollow in the water."
     </p>
+    <p>
+      "The clock starts with your first stroke, and stops at home. Your fastest voyage under ten "
+      "minutes is kept in this browser, and its pale ghost sails it again for you to race."
+    </p>
     <shortcuts.Sheet commands={commands.commands}/>
     <div class="row">
-      <button class="primary" on.click={play.close_dialog()}>"Back to the boat"</button>
+      <button id="back" class="primary" on.click={play.close_dialog()}>"Back to the boat"</button>
+      <button disabled={racing.race.best is none} on.click={ask_to_forget()}>"Forget best"</button>
     </div>
   </Dialog>
+}
+
+action ask_to_forget() {
+  skip if running
+
+  detail = "Its times and its ghost will be gone for good."
+  if await dialog.confirm(
+    "Forget your best?",
+    detail: detail,
+    accept: "Forget it",
+    is_destructive: true,
+  ) {
+    racing.forget()
+
+    // The button that had the focus is now disabled.
+    Window.focus("back")
+  }
 }

@@ -36,3 +36,9 @@ pub fn line_up() {
   catch_up()
   @race.line_up()
 }
+
+pub fn forget() {
+  // Removing a key needs no room, and a browser that refuses storage has none to remove.
+  _ = Storage.set(:local, best_key, none)
+  @race.forget()
+}

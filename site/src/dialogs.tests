@@ -1,0 +1,55 @@
+// Forgetting the best, from the help.
+import json
+import test_tabs { BrowserTab, css, wait }
+import ./passages { sailed }
+import ./tabs { best_text, clock, has_ghost, on_chart, open_against, sail_until }
+
+with test_tabs
+
+fn saved_best() -> Text { json.encode(sailed([9700, 26_300, 51_500, 75_100])) }
+
+fn ask(tab: BrowserTab) {
+  tab.click("Help")
+  tab.click("Forget best")
+  expect tab.is_visible("Forget your best?")
+}
+
+test "declining to forget the best changes nothing" {
+  tab = open_against(saved_best())
+  ask(tab)
+  if each(true, false) { tab.click("Cancel") } else { tab.press("escape") }
+  tab.click("Back to the boat")
+  expect best_text(tab) == "best 1:15.1" and has_ghost(tab)
+  tab.reload()
+  expect best_text(tab) == "best 1:15.1"
+}
+
+test "forgetting in mid-voyage removes the best, its ghost and later gaps, and nothing else" {
+  set_time_limit(120s)
+  tab = open_against(saved_best())
+  tab.set_storage_full(true)
+  _ = sail_until(tab, () => clock(tab) >= 20)
+  ask(tab)
+  before = (clock(tab), on_chart(tab, ".boat"))
+  expect has_ghost(tab)
+  tab.click("Forget it")
+  expect best_text(tab) is none and not has_ghost(tab) and tab.stored_keys(:local).is_empty()
+  expect tab.is_disabled("Forget best") and tab.is_focused("Back to the boat")
+  tab.click("Back to the boat")
+  expect (clock(tab), on_chart(tab, ".boat")) == before
+  expect sail_until(tab, () => tab.count(css(".toast")) == 1)
+    == ["Your hat is back on, and dripping."]
+  tab.reload()
+  expect best_text(tab) is none and not has_ghost(tab)
+}
+
+test "a best that's forgotten in one tab is forgotten in another that's racing it" {
+  (tab, other) = (open_against(saved_best()), open_against(saved_best()))
+  other.click("Keep flapping")
+  wait(200ms)
+  expect has_ghost(other)
+  ask(tab)
+  tab.click("Forget it")
+  wait(100ms)
+  expect best_text(other) is none and not has_ghost(other)
+}
