@@ -79,6 +79,7 @@ main > header p { max-width: 32rem; margin: 0.3rem 0 0 }
   width: min(100%, 10rem, 26vmin);
   height: 0;
   min-height: 100%;
+  container-type: inline-size;
   pointer-events: none;
 }
 
@@ -150,9 +151,10 @@ dialog h2 { outline: none; font-size: 1.6rem }
 
 /* A notice takes the place of the title, which is all that a small screen can spare. */
 .toasts { --toasts-inset: 0.5rem auto auto 1rem; width: min(26rem, 100vw - 7.2rem, 74vw - 1rem); padding: 0 }
+.toast { white-space: pre-line }
 main:has(.toast) :is(h1, .hint) { opacity: 0 }
 
 @media (max-width: 46rem), (max-height: 520px) {
   .toasts { --toasts-inset: 0 auto auto 0.4rem }
-  .toast { gap: 0.2rem; padding: 0.3rem 0.5rem; font-size: 0.75rem; line-height: 1.25 }
+  .toast { gap: 0.2rem; padding: 0.3rem 0.5rem; font-size: 0.75rem; line-height: 1.15 }
 }

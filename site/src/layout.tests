@@ -1,6 +1,8 @@
 // Where the controls fall, in windows of different sizes.
-import test_tabs { BoundingBox, BrowserTab, becomes_true, css, wait }
+import json
+import test_tabs { BoundingBox, BrowserTab, becomes_true, css, role, wait }
 import ./camera { Camera }
+import ./passages { sailed }
 import ./tabs { open_bay, steer_by_errand }
 import ./vector { Vector }
 
@@ -72,18 +74,30 @@ fn expect_in_window(box: BoundingBox, width: Int, height: Int) {
   expect box.y >= 0.0 and box.y + box.height <= F64(height)
 }
 
+const quick_best = `{"splits":[0,0,0,0],"marks":[[0,0,0,0,0,0]]}`
+
 fn expect_everything_fits(tab: BrowserTab, width: Int, height: Int) {
   tab.resize(width, height)
 
-  // That's the title, the errand, the chart, the clock, two panels and four buttons.
-  boxes = tab.bounding_boxes(css("h1, .errand, .glass"))
-  expect boxes.size == 10
-  for i, box in boxes {
-    expect_in_window(box, width, height)
-    for other in boxes[..i] { expect gap(box, other) >= 0.0 }
+  boat = boat_box(tab)
+  for best in [none, some(quick_best)] {
+    tab.store(:local, "best-voyage", best)
+
+    // That's the title, the errand, the chart, the clock, two panels and four buttons, and with a
+    // best there's Show ghost.
+    boxes = tab.bounding_boxes(css("h1, .errand, .glass"))
+    expect boxes.size == if best is none { 10 } else { 11 }
+    for i, box in boxes {
+      expect_in_window(box, width, height)
+      for other in boxes[..i] { expect gap(box, other) >= 0.0 }
+    }
+
+    for box in tab.bounding_boxes(css(".clock, .corner button")) { expect gap(box, boat) >= 0.0 }
+    expect not tab.overflows_horizontally(css("#sail, #rudder, .clock, .corner button"))
   }
 
-  for part in ["#sail", "#rudder"] { expect not tab.overflows_horizontally(css(part)) }
+  // The best is beside the clock.
+  expect tab.bounding_box(css(".best")).x > tab.bounding_box(role(:timer)).x + 20.0
 }
 
 test "at 710 by 700, the chart and the rudder's panel are in the window" {
@@ -147,6 +161,10 @@ test "in any window, the longest notice is clear of the boat, the errand and eve
   set_time_limit(300s)
   tab = open_bay()
   tab.resize(400, 500)
+
+  // So slow a best makes for a long gap.
+  tab.store(:local, "best-voyage", json.encode(sailed([590_000, 591_000, 592_000, 593_000])))
+  for label in ["Start over", "Keep flapping"] { tab.click(label) }
   tab.type("Rudder tempo", "100")
   for _ in 0..60 {
     if tab.count(css(".toast", showing: "bottle")) == 1 { break }
@@ -156,6 +174,7 @@ test "in any window, the longest notice is clear of the boat, the errand and eve
 
   tab.click("Pause")
   wait(500ms)
+  expect tab.has_text(css(".toast", showing: "bottle"), "s ahead")
   for height in [320, 420, 520, 521, 700, 1000] {
     for width in [320, 390, 479, 480, 570, 670, 736, 737, 900, 1280] {
       if width < 480 and height < 420 { continue }

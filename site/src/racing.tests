@@ -78,9 +78,9 @@ test "each split has its gap from the best at the start, and a faster one isn't 
     tenths => "{(F64(tenths) / 10.0).to_fixed(1)} s"
   )
   expect notices == [
-    "{Thing.hat.remark} ({gaps[0]} ahead)",
-    "{Thing.bottle.remark} ({gaps[1]} behind)",
-    "{Thing.duck.remark} ({gaps[2]} ahead)",
+    "{Thing.hat.remark} {gaps[0]} ahead",
+    "{Thing.bottle.remark} {gaps[1]} behind",
+    "{Thing.duck.remark} {gaps[2]} ahead",
   ]
   expect tab.texts(css("dialog th")) == ["Split", "You", "Old best", "Gap"]
   expect rows(tab) == [

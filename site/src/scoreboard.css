@@ -6,7 +6,7 @@
   align-items: baseline;
   column-gap: 0.4em;
   margin: 0;
-  font-size: clamp(0.7rem, 2.2vmin, 1rem);
+  font-size: clamp(0.7rem, 12.5cqi, 1rem);
   font-variant-numeric: tabular-nums;
   line-height: 1.3;
   white-space: nowrap;

@@ -40,7 +40,7 @@ pub fn gap_text(tenths_ahead: Int) -> Text {
 }
 
 pub fn notice_text(thing: Thing, gap: Int?) -> Text {
-  if gap is some(tenths) { "{thing.remark} ({gap_text(tenths)})" } else { thing.remark }
+  if gap is some(tenths) { "{thing.remark}\n{gap_text(tenths)}" } else { thing.remark }
 }
 
 pub fn verdict_text(verdict: Verdict, race: Race) -> Text {

@@ -11,7 +11,7 @@ expect bearing_text(Vector(9.0, -1.0)) == "9 m ahead"
 expect bearing_text(Vector(-9.0, 1.0)) == "9 m astern"
 expect [34, 0, -15, 1].map(gap_text) == ["3.4 s ahead", "level", "1.5 s behind", "0.1 s ahead"]
 expect notice_text(:duck, none) == "The duck was becalmed too."
-expect notice_text(:duck, -1200) == "The duck was becalmed too. (120.0 s behind)"
+expect notice_text(:duck, -1200) == "The duck was becalmed too.\n120.0 s behind"
 
 test "the homecoming says what became of the voyage, and of the best" {
   var race = Race()
