@@ -4,8 +4,10 @@ import ./boat { Boat }
 import ./chart { Chart }
 import ./commands { Buttons, run_shortcut }
 import ./dialogs { Help, Homecoming }
+import ./logbook { Logbook }
 import ./panel { Panel }
 import ./play
+import ./racing
 import ./scene { Scene }
 import ./scoreboard { Scoreboard }
 import ./stage { Stage }
@@ -19,6 +21,13 @@ claim never uses Wake.merge except [Boat.step]
 
 // A fresh wake balances too, so only a new scene may swap one in.
 claim never uses Wake.new except [Scene.new]
+
+// Only frames that were really sailed are logged.
+claim never uses Logbook.enter except [Scene.advance]
+
+// The saved best changes only at a homecoming, or when the player has agreed to forget it.
+claim never uses Storage.set except [racing.finish, racing.forget]
+claim before racing.forget() { dialog.confirm returned true }
 
 view Page() {
   <main

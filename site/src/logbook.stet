@@ -18,6 +18,7 @@ pub const ten_minutes = 6000
 
 // The boat's pose is marked this often by the clock, whatever the frame rate.
 pub const mark_interval = 50_000
+const last_marking = ten_minutes * microseconds_a_tenth
 
 pub type Logbook {
   pub readonly has_started: Bool = false,
@@ -26,6 +27,12 @@ pub type Logbook {
   pub readonly marks: List<Mark> = [],
   pub readonly latest: Pose,
 }
+  claim @has_started or @clock == 0
+  claim @splits.size <= split_count and @splits.all(split => split <= @clock / microseconds_a_tenth)
+  claim every i in 1..@splits.size { @splits[i - 1] <= @splits[i] }
+  claim if @splits.size == split_count { @splits[split_count - 1] == @clock / microseconds_a_tenth }
+  // There's one mark for each interval that has begun, so the marks keep pace with the clock.
+  claim 0 <= @marks.size * mark_interval - min(@clock, last_marking) < mark_interval
 
 pub fn Logbook.new(start: Pose) -> Logbook { Logbook { latest: start } }
 
@@ -35,12 +42,21 @@ pub fn Logbook.is_home(self) -> Bool { @splits.size == split_count }
 
 // Enters a frame, which took this long and left the boat in this pose.
 pub fn Logbook.enter(edit self, pose: Pose, news: News?, elapsed: Microseconds) {
+  spec has_moved = pose.boom != old @latest.boom or pose.rudder != old @latest.rudder
+  claim if old @is_home() {
+    identical(self, old self)
+  } else {
+    @has_started == (old @has_started or has_moved)
+      and @clock == old @clock + (if @has_started { elapsed } else { 0 })
+      and @splits == if news is none { old @splits } else { old @splits + [@tenths()] }
+  }
+
   if @is_home() { return }
   if pose.boom != @latest.boom or pose.rudder != @latest.rudder { @has_started = true }
   if @has_started {
     start = @clock
     @clock += elapsed
-    while @marks.size * mark_interval < min(@clock, ten_minutes * microseconds_a_tenth) {
+    while @marks.size * mark_interval < min(@clock, last_marking) {
       share = F64(@marks.size * mark_interval - start) / F64(elapsed)
       @marks.push(@latest.toward(pose, share).mark())
     }

@@ -17,6 +17,13 @@ pub type Passage { pub readonly splits: List<Tenths>, marks: List<Mark> }
 pub Passage is Json { is_saved = true }
 
 pub fn Passage.of(logbook: Logbook) -> Passage? {
+  claim (result is not none) == (logbook.is_home() and logbook.clock < 600_000_000)
+  claim if result is some(passage) {
+    passage.splits == logbook.splits
+      and passage.marks == logbook.marks + [logbook.latest.mark()]
+      and passage.time() == logbook.clock / 100_000
+  }
+
   if not logbook.is_home() or logbook.tenths() >= ten_minutes { return none }
   Passage { splits: logbook.splits, marks: logbook.marks + [logbook.latest.mark()] }
 }

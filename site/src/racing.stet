@@ -25,6 +25,10 @@ pub fn set_off() {
 }
 
 pub fn finish(logbook: Logbook) {
+  // Storage is read afresh, and is written only if this voyage beat what was there.
+  claim before Race.finish(_, _) { stored_best returned _ and Race.catch_up called }
+  claim before Storage.set(_, _, _) { Race.finish returned :new_best }
+
   catch_up()
   @verdict = @race.finish(logbook)
   if @verdict == :new_best and @race.best is some(best) {

@@ -11,15 +11,18 @@ import ./pose { Pose }
 import ./vector { Vector }
 import ./voyage { News, Voyage }
 
-pub data Scene {
-  boat: Boat,
-  camera: Camera,
-  mist: Mist,
-  pollen: Pollen,
-  lilies: List<Lily>,
-  voyage: Voyage,
-  logbook: Logbook,
+pub type Scene {
+  pub readonly boat: Boat,
+  pub camera: Camera,
+  pub readonly mist: Mist,
+  pub readonly pollen: Pollen,
+  pub readonly lilies: List<Lily>,
+  pub readonly voyage: Voyage,
+  pub readonly logbook: Logbook,
 }
+  // There's a split for each thing aboard, and the last one only once the boat is home.
+  claim @logbook.splits.size == 3 - @voyage.adrift.size + if @voyage.is_home { 1 } else { 0 }
+  claim @logbook.is_home() == @voyage.is_home
 
 pub fn Scene.new(screen_size: Vector) -> Scene {
   hull = Hull { heading: -0.6 }
