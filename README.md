@@ -2,7 +2,8 @@
 
 A dinghy lies on a glassy bay with no wind. Flap its sail and waggle its rudder, and each stroke
 sheds eddies that curl the mist, wind up the pollen and nudge the boat along. Your hat, a bottle and
-a rubber duck are adrift. Fetch them and head home to the jetty, or just stir.
+a rubber duck are adrift. Fetch them and head home to the jetty, and then race the ghost of your best
+voyage. Or just stir.
 
 It's a web page written in Stet, whose pages are experimental. It has only been tried in Chromium.
 
@@ -59,6 +60,8 @@ These must always hold:
   though the page says A and D.
 - The panels don't fold away. They and the buttons float over the bay, so on a small phone that's on
   its side they hide part of the boat. At 480 by 320, that's the rudder.
+- A browser has no lock on its storage. If two tabs get home within a few milliseconds of each
+  other, and both beat the best, the one that saves last is kept, even if it's the slower.
 
 ## The rules
 
@@ -110,6 +113,35 @@ markup. So these are only tested:
 
 That the spin to be shed is a finite number is checked on every step, which panics if it isn't.
 
+### The race
+
+These are proved:
+
+- The clock starts in the frame in which the sail's or the rudder's angle first changes. It then
+  gains just the time that it's given for each frame, and stops at home. There's a split for each
+  thing aboard, and the last one only once the boat is home.
+- A voyage becomes the best just when it's home in under ten minutes, and is faster in whole tenths
+  than any best that stands. The best's times and its ghost's poses are then all that voyage's.
+- The best gets slower or goes only by being forgotten, or when one that was saved is no longer in
+  storage. Short of that, a voyage keeps the rival that it set off against.
+- The ghost's pose depends on just the rival and the player's clock. There's one whenever there's a
+  rival, until the player is home.
+- The page writes to storage only after reading it afresh and finding a new best, or after a yes to
+  Forget best.
+
+These are only tested:
+
+- The ghost is within 10 cm and 10° after every frame of the voyage that it copies, with frames of
+  any length up to 50 ms. It's drawn in that pose, see-through and under the boat.
+- The same strokes give the same boat, figures, things adrift and time with no ghost, with one in the
+  way, and with it hidden. The code that moves the scene is never given the ghost.
+- The page sets off, finishes and forgets at the right moments, and its clock stands still when it
+  should. The times, gaps and words that it shows are right.
+- What's saved reads back, and text that isn't a whole voyage doesn't. Full storage, a tab that
+  missed another's save, and two tabs that race at once all behave as described.
+- In the windows above, the clock and Show ghost are clear of the boat and the controls. The
+  homecoming needs no scrolling in the smallest of them.
+
 ## Choices that the brief left open
 
 - An eddy is *distant* once it's 0.6 m from the tip of its surface, counting how far its core has
@@ -125,6 +157,15 @@ That the spin to be shed is a finite number is checked on every step, which pani
 - The boom goes around the mast the way that the pointer went, even if that's the long way. A pointer
   that crosses within one frame is taken to have gone straight.
 - A boat that's sculled straight into the corner by the jetty may stay there. Turn, or back out.
+- The clock counts the bay's time, in which no frame is longer than 50 ms. So below 20 frames a
+  second the boat, the ghost and the clock all slow down together. The switches are on when the page
+  opens, so that first voyage's clock starts at once.
+- The time beside the clock is always the best that stands now, even if another tab set it during
+  this voyage. The homecoming then calls the one that was raced the *old best*.
+- Forget best also ends the race in other tabs. But one that holds a best that it couldn't save
+  keeps it until it closes, or until it's forgotten there.
+- Show ghost is on the page only while there's a best, so that a newcomer sees just the clock. The
+  chart shrinks to make room for them in a very short window.
 - It's a toy. Both fluids are flat sheets whose eddies take no notice of the hull or the shore, and
   the weights and drags were chosen for feel. The boom and the rudder can swing over land.
 
@@ -138,9 +179,11 @@ It's all in site/src.
 | flow, foil, equations | How eddies move, how a surface sheds them, and the force on it |
 | spar, cloth, hull, boat, helm | The dinghy, and the hands that work it |
 | bay, lilies, speck, mist, pollen, voyage, camera, scene | The world around it |
-| play | The page's state |
-| app, stage, panel, chart, commands, dialogs, wording, paint/ | What's shown |
+| pose, logbook, passage, race | The clock, a voyage's record, and which is the best, with their claims |
+| play, racing | The page's state, and the best in its storage |
+| app, stage, panel, chart, scoreboard, splits, commands, dialogs, wording, paint/ | What's shown |
 
-The page uses Stet's look, dialog, toasts and shortcuts. The steering keys don't go through
-shortcuts, which doesn't report a key's release. Tooltips were left out, since every control has its
-name on it.
+The page uses Stet's look, dialog, toasts, shortcuts and data table. The steering keys don't go
+through shortcuts, which doesn't report a key's release. Tooltips were left out, since every control
+has its name on it. The best isn't in a storage slot, since one whose save has failed stops hearing
+other tabs.
