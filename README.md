@@ -2,8 +2,8 @@
 
 A dinghy lies on a glassy bay with no wind. Flap its sail and waggle its rudder, and each stroke
 sheds eddies that curl the mist, wind up the pollen and nudge the boat along. Your hat, a bottle and
-a rubber duck are adrift. Fetch them and head home to the jetty, and then race the ghost of your best
-voyage. Or just stir.
+a rubber duck are adrift. Fetch them and head home to the jetty, and then race the ghost of your
+best voyage. Or just stir.
 
 It's a web page written in Stet, whose pages are experimental. It has only been tried in Chromium.
 
@@ -133,8 +133,8 @@ These are only tested:
 
 - The ghost is within 10 cm and 10° after every frame of the voyage that it copies, with frames of
   any length up to 50 ms. It's drawn in that pose, see-through and under the boat.
-- The same strokes give the same boat, figures, things adrift and time with no ghost, with one in the
-  way, and with it hidden. The code that moves the scene is never given the ghost.
+- The same strokes give the same boat, figures, things adrift and time with no ghost, with one in
+  the way, and with it hidden. The code that moves the scene is never given the ghost.
 - The page sets off, finishes and forgets at the right moments, and its clock stands still when it
   should. The times, gaps and words that it shows are right.
 - What's saved reads back, and text that isn't a whole voyage doesn't. Full storage, a tab that
