@@ -21,6 +21,26 @@ It's a web page written in Stet, whose pages are experimental. It has only been 
   when the page opens, unless your device asks for less motion. Choosing a tempo turns one on.
 - **Show spin** (N) marks the eddies with their spins. P pauses, and ? opens the help.
 
+## Show spin's piles
+
+- Where the discs of two eddies' numbered tokens overlap, they're shown as one **pile**, with the
+  sum of their spins. The overlapping pair with the closest centers goes first, and so on until
+  there's nothing left to merge. Piles are worked out afresh for each picture.
+- A pile lies at the average place of its eddies, each weighted by its spin without the sign. It has
+  the size and color of one eddy with that sum, and a thin second ring just inside its edge. A sum
+  of 0, +1 or −1 is written out at the size of a 2, and a 0 is gray.
+- A one-unit eddy is a plain dot, under the numbers of both fluids, and joins no pile. Nor does the
+  sail's or the rudder's own token.
+- A pile is all air or all water, since spin is never added across the two. So a solid token may
+  still overlap a hollow one.
+
+These must always hold:
+
+- Show spin changes only the picture. The same strokes give the same boat, eddies, panel figures and
+  time, with it on or off.
+- Every eddy is shown exactly once, alone or in a pile, and a pile's number is the exact sum of its
+  eddies.
+
 ## Racing your ghost
 
 - **The clock** starts when the sail or the rudder first moves, and stops at home. It stands still
@@ -36,6 +56,7 @@ It's a web page written in Stet, whose pages are experimental. It has only been 
 - **The splits** compare your first fetch with the best's first, and so on, whichever things those
   were. Each notice gives its gap, and the homecoming lists them all. A voyage races the best that
   stood when its clock started, but is a "New best" only if it beats the one that stands at the end.
+  The homecoming says those words in bold gold.
 
 These must always hold:
 
