@@ -10,6 +10,13 @@ fn plate(x: F64, angle: F64) -> List<Vector> {
   )
 }
 
+// A plate at rest, whose middle is at 0, 0. It has shed these spins, at these x and y.
+pub fn plate_among(fluid: Fluid, eddies: [(Int, F64, F64)]) -> Foil {
+  var foil = Foil(fluid, plate(0.5, 0.0))
+  for (spin, x, y) in eddies { foil.wake.shed(spin, Vector(x, y), 0.1) }
+  foil
+}
+
 // Tows a plate at 4 meters a second for 8 seconds, and also gives the mean force in the last one.
 fn towed(angle: F64) -> (Foil, Vector) {
   var foil = Foil(:water, plate(0.0, angle)), force = Vector {}

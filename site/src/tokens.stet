@@ -1,38 +1,47 @@
-// What Show spin marks: a token for each eddy, and one for the spin around the surface.
+// What Show spin marks: a token for each eddy or pile of them, and one for the spin around the
+// surface.
 import ./foil { Foil, panel_count }
+import ./piles { pile_up }
 import ./vector { Vector }
 import ./wake { Eddy, Fluid }
 
-pub data Token { fluid: Fluid, spin: Int, position: Vector, is_bound: Bool = false }
+// A token stands for its eddies. The surface's own has none.
+pub data Token { fluid: Fluid, spin: Int, position: Vector, eddies: List<Eddy> = [] }
 
-// They're in the order to draw them, so the strongest eddies go on top, and the surface's last.
+pub fn Token.is_bound(self) -> Bool { @eddies.is_empty() }
+pub fn Token.is_dot(self) -> Bool { @eddies.size == 1 and @spin.abs() == 1 }
+pub fn Token.is_pile(self) -> Bool { @eddies.size > 1 }
+
+// A pile whose sum is less than 2 still needs room to write it.
+pub fn Token.radius(self) -> F64 {
+  if @is_bound() { return 0.3 }
+  if @is_dot() { 0.04 } else { 0.11 + 0.028 * F64(max(@spin.abs(), 2)).sqrt() }
+}
+
+// They're in the order to draw them, so the dots go under the numbers, and the surface's is last.
 pub fn tokens_of(foil: Foil) -> List<Token> {
   spec fluid = foil.wake.fluid
   spec eddies = foil.wake.eddies
-  claim result.size == eddies.size + 1 and result.sum(token => token.spin) == 0
-  claim is_permutation(result[..eddies.size], eddies.map(eddy => Token {
-    fluid,
-    spin: eddy.spin,
-    position: eddy.position,
-  }))
+  claim result.sum(token => token.spin) == 0
+  claim is_permutation(result.flat_map(token => token.eddies), eddies)
 
   claim result.last() is some(last)
-    and last.is_bound
+    and last.is_bound()
     and last.fluid == fluid
     and last.spin == foil.wake.bound_spin
 
-  var tokens = foil.wake.eddies.map(eddy_token)
-  tokens.sort_by(token => token.spin.abs())
-  tokens.push(Token {
+  singles = foil.wake.eddies.map(eddy_token)
+  bound = Token {
     fluid: foil.wake.fluid,
     spin: foil.wake.bound_spin,
     position: foil.outline[panel_count / 2],
-    is_bound: true,
-  })
+  }
 
-  tokens
+  singles.filter(token => token.is_dot())
+    + pile_up(singles.filter(token => not token.is_dot()))
+    + [bound]
 }
 
 fn eddy_token(eddy: Eddy) -> Token {
-  Token { fluid: eddy.fluid, spin: eddy.spin, position: eddy.position }
+  Token { fluid: eddy.fluid, spin: eddy.spin, position: eddy.position, eddies: [eddy] }
 }

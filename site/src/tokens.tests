@@ -1,13 +1,16 @@
 // The page is compared with a scene that the test rocks in the same way.
 import test_tabs { BrowserTab, TestColor, css, wait }
+import ./heaps { Heap, heaps_of }
 import ./helm { Helm }
 import ./scene { Scene }
 import ./tabs { ledger, open_bay }
+import ./vector { direction }
 
 with test_tabs
 
 const pink = TestColor { r: 255, g: 159, b: 180, a: 255 }
 const blue = TestColor { r: 127, g: 214, b: 255, a: 255 }
+const gray = TestColor { r: 180, g: 180, b: 180, a: 255 }
 const white = TestColor { r: 255, g: 255, b: 255, a: 255 }
 const ink = TestColor { r: 7, g: 34, b: 47, a: 255 }
 
@@ -34,21 +37,15 @@ test "each panel's figures are the sums of its own fluid's eddies" {
   expect ledger(tab, "rudder") == figures_of(scene.boat.water)
 }
 
-fn radius(spin: Int) -> F64 {
-  if spin.abs() == 1 { 0.04 } else { 0.11 + 0.028 * F64(spin.abs()).sqrt() }
-}
-
-// The eddies on the screen whose tokens no other token touches.
-fn lone_eddies(scene: Scene) -> List<Eddy> {
+// The tokens on the screen that no other token touches.
+fn lone_heaps(scene: Scene) -> List<Heap> {
   foils = [scene.boat.air, scene.boat.water]
-  eddies = foils.flat_map(foil => foil.wake.eddies)
-  eddies.filter(eddy => {
-    reach = radius(eddy.spin) + 0.06
-    scene.camera.sees(eddy.position, -reach)
-      and foils.all(foil => foil.outline[4].distance_to(eddy.position) > reach + 0.3)
-      and eddies.count(
-        other => other.position.distance_to(eddy.position) < reach + radius(other.spin)
-      ) == 1
+  heaps = foils.flat_map(foil => heaps_of(foil.wake.eddies))
+  heaps.filter(heap => {
+    (place, reach) = (heap.place(), heap.radius() + 0.06)
+    scene.camera.sees(place, -reach)
+      and foils.all(foil => foil.outline[4].distance_to(place) > reach + 0.3)
+      and heaps.count(other => other.place().distance_to(place) < reach + other.radius()) == 1
   })
 }
 
@@ -69,43 +66,69 @@ fn expect_numbered(
   size: F64,
   fluid: Fluid,
   color: TestColor,
+  is_ringed: Bool = false,
 ) {
   (ground, figure) = if fluid == :air { (color, ink) } else { (ink, color) }
-  expect color_at(tab, scene, center - Vector(0.0, 0.75 * size)) == ground
+  above_number = if is_ringed { 0.55 } else { 0.75 }
+  expect color_at(tab, scene, center - Vector(0.0, above_number * size)) == ground
   expect color_at(tab, scene, center - Vector(0.0, size + 0.04)) != ground
   middle = List.filled_by(81, i => center + Vector(F64(i % 9 - 4), F64(i / 9 - 4)) * (0.1 * size))
-  expect middle.any(point => {
+  expect has_figure(tab, scene, middle, figure, ground)
+
+  // A second ring would pass above the number, 3.5 cm inside the edge.
+  arc = List.filled_by(9, i => center + direction(-2.0 + 0.1 * F64(i)) * (size - 0.035))
+  expect has_figure(tab, scene, arc, figure, ground) == is_ringed
+}
+
+fn has_figure(
+  tab: BrowserTab,
+  scene: Scene,
+  points: [Vector],
+  figure: TestColor,
+  ground: TestColor,
+) -> Bool {
+  points.any(point => {
     seen = color_at(tab, scene, point)
     difference(seen, figure) < difference(seen, ground)
   })
 }
 
-test "Show spin puts a token on each eddy and surface, whose size and color go by its spin" {
-  set_time_limit(120s)
-  (tab, scene) = rocked(120)
+fn expect_shown(tab: BrowserTab, scene: Scene, heap: Heap) {
+  (spin, fluid) = (heap.spin(), heap.eddies[0].fluid)
+  color = if spin == 0 { gray } else if spin > 0 { pink } else { blue }
+  if heap.is_dot() {
+    expect color_at(tab, scene, heap.place()) == if fluid == :air { color } else { ink }
+  } else {
+    is_ringed = heap.eddies.size > 1
+    expect_numbered(tab, scene, heap.place(), heap.radius(), fluid, color, is_ringed: is_ringed)
+  }
+}
+
+// Gives the numbered tokens that it looked at.
+fn expect_spin_shown(frames: Int) -> List<Heap> {
+  (tab, scene) = rocked(frames)
   tab.resize(900, 900, pixel_ratio: 2.0)
   tab.click("Show spin")
   wait(100ms)
-
-  var kinds = Set<(Fluid, Bool)>()
-  for eddy in lone_eddies(scene) {
-    color = if eddy.spin > 0 { pink } else { blue }
-    if eddy.spin.abs() == 1 {
-      expect color_at(tab, scene, eddy.position) == if eddy.fluid == :air { color } else { ink }
-    } else {
-      expect_numbered(tab, scene, eddy.position, radius(eddy.spin), eddy.fluid, color)
-      kinds.add((eddy.fluid, eddy.spin > 0))
-    }
-  }
-
-  // Both ways of spinning were seen in both fluids.
-  expect kinds.size == 4
+  heaps = lone_heaps(scene)
+  for heap in heaps { expect_shown(tab, scene, heap) }
   for foil in [scene.boat.air, scene.boat.water] {
     expect_numbered(tab, scene, foil.outline[4], 0.3, foil.wake.fluid, white)
   }
 
   tab.click("Show spin")
   wait(100ms)
-  expect lone_eddies(scene)
-    .all(eddy => not [pink, blue, ink].has(color_at(tab, scene, eddy.position)))
+  expect heaps.all(heap => not [pink, blue, gray, ink].has(color_at(tab, scene, heap.place())))
+  tab.close()
+  heaps.filter(heap => not heap.is_dot())
+}
+
+test "Show spin puts a token on each eddy, pile and surface, whose size and color go by its spin" {
+  set_time_limit(240s)
+  seen = expect_spin_shown(50) + expect_spin_shown(72) + expect_spin_shown(112)
+
+  // Both ways of spinning were seen in both fluids, alone and in piles, and so was a 0.
+  spinning = seen.filter(heap => heap.spin() != 0)
+  kinds = spinning.map(heap => (heap.eddies[0].fluid, heap.spin() > 0, heap.eddies.size > 1))
+  expect Set.of(kinds).size == 8 and spinning.size < seen.size
 }

@@ -1,4 +1,4 @@
-// Marks each eddy with its spin, and each surface with the spin that balances them.
+// Marks each eddy or pile with its spin, and each surface with the spin that balances them.
 import browser
 import ../foil { Foil }
 import ../tokens { Token, tokens_of }
@@ -6,6 +6,9 @@ import ../wording { signed }
 import ./shapes { Pen, disc, ring, write }
 
 const ink = "#07222f"
+
+// In meters, from a pile's edge to its second ring.
+const ring_inset = 0.035
 
 pub fn paint_spin(pen: Pen, foil: Foil) {
   spec tokens = tokens_of(foil)
@@ -17,28 +20,34 @@ pub fn paint_spin(pen: Pen, foil: Foil) {
 
 // Those in the air are solid, and those in the water are hollow. A single unit is a plain dot.
 fn paint_token(pen: Pen, token: Token) {
-  claim write.calls.size == if token.is_bound or token.spin.abs() != 1 { 1 } else { 0 }
+  claim write.calls.size == if token.eddies.size == 1 and token.spin.abs() == 1 { 0 } else { 1 }
   claim before write(_, text, center, _, _) {
     text == signed(token.spin) and identical(center, token.position)
   }
 
-  (radius, color) = (radius_of(token), color_of(token))
+  (radius, color) = (token.radius(), color_of(token))
   (ground, figure) = if token.fluid == :air { (color, ink) } else { (ink, color) }
   disc(pen, token.position, radius, ground)
   ring(pen, token.position, radius, 0.02, color)
-  if is_dot(token) { return }
+  if token.is_dot() { return }
+  if token.is_pile() {
+    ring(pen, token.position, radius - ring_inset, 0.012, figure)
+  }
+
   label = signed(token.spin)
-  height = radius * (if label.char_count() > 2 { 0.7 } else { 1.0 })
-  write(pen, label, token.position, height, figure)
+  write(pen, label, token.position, label_height(token, label.char_count()), figure)
 }
 
-fn is_dot(token: Token) -> Bool { not token.is_bound and token.spin.abs() == 1 }
+// A pile's number has to fit inside its second ring, however many digits it has.
+fn label_height(token: Token, length: Int) -> F64 {
+  if token.is_pile() {
+    return (token.radius() - ring_inset) * 2.2 / F64(max(length, 2))
+  }
 
-fn radius_of(token: Token) -> F64 {
-  if token.is_bound { return 0.3 }
-  if is_dot(token) { 0.04 } else { 0.11 + 0.028 * F64(token.spin.abs()).sqrt() }
+  token.radius() * (if length > 2 { 0.7 } else { 1.0 })
 }
 
 fn color_of(token: Token) -> Str {
-  if token.is_bound { "#fff" } else if token.spin > 0 { "#ff9fb4" } else { "#7fd6ff" }
+  if token.is_bound() { return "#fff" }
+  if token.spin > 0 { "#ff9fb4" } else if token.spin < 0 { "#7fd6ff" } else { "#b4b4b4" }
 }
