@@ -1,10 +1,11 @@
 import random
+import ./boat { Boat }
 import ./foil { Foil, plate_among }
 import ./heaps { heaps_of }
 import ./helm { Helm }
 import ./scene { Scene }
 import ./spar { Part }
-import ./tokens { tokens_of }
+import ./tokens { tokens_around, tokens_of }
 import ./wake { Fluid, max_eddies }
 import ./wording { signed }
 
@@ -98,14 +99,46 @@ test "scattered eddies pile up as the model's do, from a few to a full wake" {
   expect_as_modeled(plate_among(:water, eddies))
 }
 
-test "the eddies of the fastest tempos pile up as the model's do" {
-  set_time_limit(120s)
-  var scene = Scene(Vector(400.0, 500.0)), helm = Helm(true)
+// The boat after each of ten seconds with both tempos at 150.
+fn brisk_boats() -> List<Boat> {
+  var scene = Scene(Vector(400.0, 500.0)), helm = Helm(true), boats = List<Boat>()
   for part in Part.all { helm.rhythm(part).tempo = 150 }
   for _ in 0..10 {
     for _ in 0..20 { _ = scene.advance(edit helm, 0.05) }
-    for part in Part.all { expect_as_modeled(scene.boat.foil(part)) }
+    boats.push(scene.boat)
   }
+
+  boats
+}
+
+test "the eddies of the fastest tempos pile up as the model's do" {
+  set_time_limit(120s)
+  for boat in brisk_boats() {
+    for part in Part.all { expect_as_modeled(boat.foil(part)) }
+  }
+}
+
+fn overlap(a: Token, b: Token) -> Bool {
+  a.position.distance_to(b.position) < a.radius() + b.radius()
+}
+
+test "the air and the water share no pile, and the dots of each go under the numbers of both" {
+  set_time_limit(120s)
+  var crossings = Set<(Bool, Bool)>()
+  for boat in brisk_boats() {
+    tokens = tokens_around(boat)
+    for i, upper in tokens {
+      expect upper.eddies.all(eddy => eddy.fluid == upper.fluid)
+      for lower in tokens[..i] {
+        if lower.fluid == upper.fluid or not overlap(lower, upper) { continue }
+        if lower.is_bound() or upper.is_bound() { continue }
+        crossings.add((lower.is_dot(), upper.is_dot()))
+      }
+    }
+  }
+
+  expect crossings.has((false, false)) and crossings.has((true, false))
+  expect not crossings.has((false, true))
 }
 
 // On a coarse grid, many eddies lie in the same place or are equally far apart.
@@ -117,8 +150,6 @@ test "whatever the ties, no eddy is lost and no numbers overlap" (eddies: List<(
   numbers = tokens.filter(token => not token.is_dot())
   for i, a in numbers {
     expect a.spin == a.eddies.sum(eddy => eddy.spin)
-    for b in numbers[..i] {
-      expect a.position.distance_to(b.position) >= a.radius() + b.radius()
-    }
+    for b in numbers[..i] { expect not overlap(a, b) }
   }
 }

@@ -1,5 +1,6 @@
 // What Show spin marks: a token for each eddy or pile of them, and one for the spin around the
 // surface.
+import ./boat { Boat }
 import ./foil { Foil, panel_count }
 import ./piles { pile_up }
 import ./vector { Vector }
@@ -18,7 +19,14 @@ pub fn Token.radius(self) -> F64 {
   if @is_dot() { 0.04 } else { 0.11 + 0.028 * F64(max(@spin.abs(), 2)).sqrt() }
 }
 
-// They're in the order to draw them, so the dots go under the numbers, and the surface's is last.
+// Both fluids' tokens, in the order to draw them. No dot goes over a number, even the other
+// fluid's.
+pub fn tokens_around(boat: Boat) -> List<Token> {
+  tokens = tokens_of(boat.air) + tokens_of(boat.water)
+  tokens.filter(token => token.is_dot()) + tokens.filter(token => not token.is_dot())
+}
+
+// One fluid's dots, then its numbers, and the surface's own token last.
 pub fn tokens_of(foil: Foil) -> List<Token> {
   spec fluid = foil.wake.fluid
   spec eddies = foil.wake.eddies

@@ -21,10 +21,8 @@ pub fn paint(
   lit_parts: [Part],
   shows_spin: Bool,
 ) {
-  claim spin.paint_spin.calls.size == if shows_spin { 2 } else { 0 }
-  claim before spin.paint_spin(_, foil) {
-    identical(foil, if spin.paint_spin.calls.size == 0 { scene.boat.air } else { scene.boat.water })
-  }
+  claim spin.paint_spin.calls.size == if shows_spin { 1 } else { 0 }
+  claim before spin.paint_spin(_, boat) { identical(boat, scene.boat) }
 
   measure_in_meters(pen, scene)
   water.paint_water(pen, scene.camera)
@@ -44,8 +42,9 @@ pub fn paint(
   dinghy.paint_rig(pen, scene.boat)
   for part in Part.all {
     dinghy.paint_handle(pen, scene.boat, scene.boat.spar(part), lit_parts.has(part))
-    if shows_spin { spin.paint_spin(pen, scene.boat.foil(part)) }
   }
+
+  if shows_spin { spin.paint_spin(pen, scene.boat) }
 }
 
 fn paint_mist(pen: Pen, haze_pen: Pen, scene: Scene) {

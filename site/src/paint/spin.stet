@@ -1,7 +1,7 @@
 // Marks each eddy or pile with its spin, and each surface with the spin that balances them.
 import browser
-import ../foil { Foil }
-import ../tokens { Token, tokens_of }
+import ../boat { Boat }
+import ../tokens { Token, tokens_around }
 import ../wording { signed }
 import ./shapes { Pen, disc, ring, write }
 
@@ -10,12 +10,12 @@ const ink = "#07222f"
 // In meters, from a pile's edge to its second ring.
 const ring_inset = 0.035
 
-pub fn paint_spin(pen: Pen, foil: Foil) {
-  spec tokens = tokens_of(foil)
+pub fn paint_spin(pen: Pen, boat: Boat) {
+  spec tokens = tokens_around(boat)
   claim paint_token.calls.size == tokens.size
   claim before paint_token(_, token) { identical(token, tokens[paint_token.calls.size]) }
 
-  for token in tokens_of(foil) { paint_token(pen, token) }
+  for token in tokens_around(boat) { paint_token(pen, token) }
 }
 
 // Those in the air are solid, and those in the water are hollow. A single unit is a plain dot.
