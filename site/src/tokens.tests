@@ -3,7 +3,7 @@ import test_tabs { BrowserTab, TestColor, css, wait }
 import ./heaps { Heap, heaps_of }
 import ./helm { Helm }
 import ./scene { Scene }
-import ./tabs { ledger, open_bay }
+import ./tabs { clock, ledger, on_chart, open_against, open_bay }
 import ./vector { direction }
 
 with test_tabs
@@ -131,4 +131,45 @@ test "Show spin puts a token on each eddy, pile and surface, whose size and colo
   spinning = seen.filter(heap => heap.spin() != 0)
   kinds = spinning.map(heap => (heap.eddies[0].fluid, heap.spin() > 0, heap.eddies.size > 1))
   expect Set.of(kinds).size == 8 and spinning.size < seen.size
+}
+
+// A small bay, paused after ten seconds with both tempos at 150.
+fn sailed_briskly(shows_spin: Bool) -> BrowserTab {
+  tab = open_against(none)
+  if shows_spin { tab.click("Show spin") }
+  for slider in ["Sail tempo", "Rudder tempo"] { tab.type(slider, "150") }
+  wait(10s)
+  tab.click("Pause")
+  wait(100ms)
+  tab
+}
+
+fn readings(tab: BrowserTab) -> (List<F64>, Int, List<Int>) {
+  (on_chart(tab, ".boat"), clock(tab), ledger(tab, "sail") + ledger(tab, "rudder"))
+}
+
+// The colors on a grid around the stern, where the piles are.
+fn picture(tab: BrowserTab) -> List<TestColor> {
+  bay = tab.bounding_box(css("#bay"))
+  List.filled_by(225, i => {
+    point = Vector(bay.width, bay.height) / 2.0 + Vector(F64(i % 15 - 11), F64(i / 15 - 5)) * 7.0
+    tab.color_at(css("#bay"), point.x, point.y)
+  })
+}
+
+test "Show spin changes only the picture, which is the same each time that it's turned on" {
+  set_time_limit(240s)
+  unmarked = sailed_briskly(false)
+  (expected, bare) = (readings(unmarked), picture(unmarked))
+  unmarked.close()
+
+  tab = sailed_briskly(true)
+  marked = picture(tab)
+  expect readings(tab) == expected and clock(tab) == 100
+  expect marked.has(ink) and not bare.has(ink)
+  for shown in [bare, marked] {
+    tab.click("Show spin")
+    wait(100ms)
+    expect picture(tab) == shown and readings(tab) == expected
+  }
 }
