@@ -45,7 +45,8 @@ pub view Help() {
     <p>
       "Mist traces the sail's eddies, and pollen the rudder's. Every eddy leaves the opposite spin "
       "around the surface that shed it, so each panel's figures add up to 0. "
-      <em>"Show spin"</em> " marks the eddies, solid in the air and hollow in the water."
+      <em>"Show spin"</em> " marks the eddies, solid in the air and hollow in the water. "
+      "A second ring marks a pile of overlapping eddies, and its number is the sum of their spins."
     </p>
     <p>
       "The clock starts with your first stroke, and stops at home. Your fastest voyage under ten "

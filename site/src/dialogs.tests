@@ -1,10 +1,19 @@
-// Forgetting the best, from the help.
+// The help, and forgetting the best from there.
 import json
 import test_tabs { BrowserTab, css, wait }
 import ./passages { sailed }
 import ./tabs { best_text, clock, has_ghost, on_chart, open_against, sail_until }
 
 with test_tabs
+
+test "the help explains a pile's second ring" {
+  tab = open_against(none)
+  tab.click("Help")
+  expect tab.has_text(
+    css("dialog"),
+    "in the water. A second ring marks a pile of overlapping eddies",
+  )
+}
 
 fn saved_best() -> Text { json.encode(sailed([9700, 26_300, 51_500, 75_100])) }
 
