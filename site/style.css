@@ -67,7 +67,7 @@ h1 { margin: 0; font-size: 1.9rem }
 main > header p { max-width: 32rem; margin: 0.3rem 0 0 }
 .hint { color: #d5e1e3; font-size: 0.9rem }
 .errand { font-size: 1.05rem }
-.errand strong { color: #f2c55c }
+.errand strong, .verdict strong { color: #f2c55c }
 
 /* The corner never makes its row taller. Where it's short of room, the chart shrinks. */
 .corner {

@@ -4,7 +4,7 @@ import ./commands
 import ./play
 import ./racing
 import ./splits { Splits }
-import ./wording { clock_text, verdict_text }
+import ./wording { cheer, clock_text, verdict_text }
 
 pub view Homecoming() {
   <Dialog class="homecoming" aria-label="Home" on.close={play.close_dialog()}>
@@ -15,7 +15,14 @@ pub view Homecoming() {
       <div><dt>"Sail pops"</dt><dd>{play.scene.boat.cloth.pops}</dd></div>
     </dl>
     if racing.verdict is some(verdict) {
-      <p class="verdict">{verdict_text(verdict, racing.race)}</p>
+      text = verdict_text(verdict, racing.race)
+      <p class="verdict">
+        if text.strip_prefix(cheer) is some(rest) {
+          <strong>{cheer}</strong> {rest}
+        } else {
+          {text}
+        }
+      </p>
     }
     <Splits logbook={play.scene.logbook} race={racing.race}/>
     <div class="row">

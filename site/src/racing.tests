@@ -11,6 +11,9 @@ with test_tabs
 
 fn verdict_shown(tab: BrowserTab) -> Text { tab.texts(css(".verdict"))[0] }
 
+// The style sheet makes these words bold and gold.
+fn cheers(tab: BrowserTab) -> List<Text> { tab.texts(css(".verdict strong")) }
+
 fn rows(tab: BrowserTab) -> List<Text> { tab.texts(css("dialog tbody tr")) }
 
 // All of it shows without scrolling, in the smallest windows. This leaves the window as it was.
@@ -19,7 +22,7 @@ fn expect_homecoming_fits(tab: BrowserTab) {
     tab.resize(width, height)
     dialog = tab.bounding_box(css("dialog"))
     expect dialog.y >= 0.0 and dialog.y + dialog.height <= F64(height)
-    for box in tab.bounding_boxes(css("dialog :is(h2, dd, td, button)")) {
+    for box in tab.bounding_boxes(css("dialog :is(h2, dd, .verdict, td, button)")) {
       expect box.x >= dialog.x and box.x + box.width <= dialog.x + dialog.width
       expect box.y >= dialog.y and box.y + box.height <= dialog.y + dialog.height
     }
@@ -36,9 +39,18 @@ test "with garbage for a best, the first voyage home is the best, and is there a
   time = tab.texts(css("dialog dd"))[0]
   expect verdict_shown(tab) == "New best!" and clock(tab) == tenths_in(time)
   expect tab.texts(css("dialog th")) == ["Split", "You"] and rows(tab)[3] == "Home {time}"
-  expect not has_ghost(tab)
+  expect not has_ghost(tab) and cheers(tab) == ["New best!"]
+  expect_homecoming_fits(tab)
   tab.reload()
   expect best_text(tab) == "best {time}" and has_ghost(tab)
+}
+
+test "a slower voyage is told plainly what the best still is" {
+  set_time_limit(300s)
+  tab = open_against(json.encode(sailed([4000, 9000, 15_000, 20_000])))
+  _ = sail_home(tab)
+  expect verdict_shown(tab) == "The best is still 0:20.0." and cheers(tab).is_empty()
+  expect_homecoming_fits(tab)
 }
 
 test "with storage full, a new best is announced as not saved, and lasts until the page closes" {
@@ -48,6 +60,7 @@ test "with storage full, a new best is announced as not saved, and lasts until t
   _ = sail_home(tab)
   time = tab.texts(css("dialog dd"))[0]
   expect verdict_shown(tab) == "New best! It's not saved, so it lasts only until this page closes."
+  expect cheers(tab) == ["New best!"]
   expect_homecoming_fits(tab)
   tab.click("Sail again")
   expect best_text(tab) == "best {time}" and clock(tab) == 0
@@ -91,8 +104,6 @@ test "each split has its gap from the best at the start, and a faster one isn't 
   ]
   expect verdict_shown(tab) == "The best is now 0:20.0, sailed in another tab."
   expect tab.stored(:local, best_key) == faster and not has_ghost(tab)
-
-  // TEMP
   expect_homecoming_fits(tab)
   tab.click("Sail again")
   expect best_text(tab) == "best 0:20.0" and has_ghost(tab)

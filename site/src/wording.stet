@@ -43,11 +43,13 @@ pub fn notice_text(thing: Thing, gap: Int?) -> Text {
   if gap is some(tenths) { "{thing.remark}\n{gap_text(tenths)}" } else { thing.remark }
 }
 
+pub const cheer = "New best!"
+
 pub fn verdict_text(verdict: Verdict, race: Race) -> Text {
   match verdict {
     :new_best if race.is_unsaved =>
-      "New best! It's not saved, so it lasts only until this page closes."
-    :new_best => "New best!"
+      "{cheer} It's not saved, so it lasts only until this page closes."
+    :new_best => cheer
     :too_long => "A voyage of ten minutes or more doesn't count."
     :no_faster => {
       best = race.best?.time() else return "The best has been forgotten."
