@@ -118,7 +118,7 @@ test "the eddies of the fastest tempos pile up as the model's do" {
   }
 }
 
-fn overlap(a: Token, b: Token) -> Bool {
+fn covers(a: Token, b: Token) -> Bool {
   a.position.distance_to(b.position) < a.radius() + b.radius()
 }
 
@@ -130,7 +130,7 @@ test "the air and the water share no pile, and the dots of each go under the num
     for i, upper in tokens {
       expect upper.eddies.all(eddy => eddy.fluid == upper.fluid)
       for lower in tokens[..i] {
-        if lower.fluid == upper.fluid or not overlap(lower, upper) { continue }
+        if lower.fluid == upper.fluid or not covers(lower, upper) { continue }
         if lower.is_bound() or upper.is_bound() { continue }
         crossings.add((lower.is_dot(), upper.is_dot()))
       }
@@ -150,6 +150,6 @@ test "whatever the ties, no eddy is lost and no numbers overlap" (eddies: List<(
   numbers = tokens.filter(token => not token.is_dot())
   for i, a in numbers {
     expect a.spin == a.eddies.sum(eddy => eddy.spin)
-    for b in numbers[..i] { expect not overlap(a, b) }
+    for b in numbers[..i] { expect not covers(a, b) }
   }
 }

@@ -21,6 +21,7 @@ pub fn paint_spin(pen: Pen, boat: Boat) {
 // Those in the air are solid, and those in the water are hollow. A single unit is a plain dot.
 fn paint_token(pen: Pen, token: Token) {
   claim write.calls.size == if token.eddies.size == 1 and token.spin.abs() == 1 { 0 } else { 1 }
+  claim ring.calls.size == if token.eddies.size > 1 { 2 } else { 1 }
   claim before write(_, text, center, _, _) {
     text == signed(token.spin) and identical(center, token.position)
   }
