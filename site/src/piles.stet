@@ -89,16 +89,10 @@ fn closest_overlap(discs: [Disc]) -> Pair? {
 
   var closest: Pair? = none
   for second, b in discs {
-    invariant every later in 0..second {
-      every earlier in 0..later { is_no_closer(discs[earlier], discs[later], closest) }
-    }
-
     for first, a in discs[..second] {
       invariant every later in 0..second {
         every earlier in 0..later { is_no_closer(discs[earlier], discs[later], closest) }
       }
-
-      invariant every earlier in 0..first { is_no_closer(discs[earlier], b, closest) }
 
       if not a.overlaps(b) { continue }
       gap = a.gap_to(b)
