@@ -32,7 +32,7 @@ It's a web page written in Stet, whose pages are experimental. It has only been 
 - A one-unit eddy is a plain dot, under the numbers of both fluids, and joins no pile. Nor does the
   sail's or the rudder's own token.
 - A pile is all air or all water, since spin is never added across the two. So a solid token may
-  still overlap a hollow one.
+  still overlap a hollow one, as about one number in ten does.
 
 These must always hold:
 
@@ -98,16 +98,20 @@ Spin is a whole number, and clockwise is positive. These are proved, for any ste
      eddies up, two do merge, if any two are distant.
   3. Just the spin that the surface loses is shed, as one new eddy, or into the newest if there are
      already 120.
-- Show spin paints one token for each eddy and each surface. It's given that spin to write, at that
-  eddy's place, except that an eddy of one unit is a plain dot.
+- Show spin paints a token for each surface, and shows each eddy in exactly one token of its own
+  fluid. A token is given the exact sum of its eddies to write, and a second ring just if it has
+  several. An eddy that's alone is shown at its own place. One of a single unit is always alone, has
+  no number, and is painted before every token that has one.
+- Two tokens are piled only if they overlap, and no two of a fluid's numbered eddies or piles are
+  left overlapping.
 - You aren't home while anything is still adrift. A thing comes aboard only when it's reported as
   fetched, and stays aboard. Whenever things are within reach, one is fetched. With everything
   aboard, reaching the jetty is home, and that's reported once.
 
 The proofs count spin, and say nothing of distances or speeds. They take the code's word for which
-eddies are distant, where the flow takes them, what's within reach and where the jetty is. They
-don't say where a merged eddy lies or how wide it is, and they stop short of the canvas and the
-markup. So these are only tested:
+eddies are distant, where the flow takes them, which tokens overlap, what's within reach and where
+the jetty is. They don't say where a merged eddy or a pile lies or how wide it is, and they stop
+short of the canvas and the markup. So these are only tested:
 
 - Strokes shed eddies from the trailing edge. *Distant* means what it says below, distant neighbors
   do merge, and the closest pair goes first. A stroke after a rest leaves whirls too.
@@ -127,7 +131,11 @@ markup. So these are only tested:
 - Only what's within 1.5 m of the keel is fetched. Any part of the jetty is home, and open water
   isn't.
 - The controls do what they say, and the page shows the right figures. Show spin's tokens have the
-  right places, sizes and colors, and have writing on them. No test reads their digits back.
+  right places, sizes, colors and rings, and have writing on them. No test reads their digits back.
+- Piles have the same eddies, places and sizes as in a slow model that merges the closest pair
+  first, for up to 120 eddies.
+- Ten seconds with both Tempos at 150 give the same boat, clock and figures with Show spin on or
+  off. While paused, turning it off and on gives the same picture.
 - In a window of at least 320 by 420, or 480 by 320, everything fits and no two controls overlap.
   The buttons fall in even rows, clear of the panels, and the labels under the figures stay apart.
   The notice that something's been fetched is clear of the boat, the errand and the controls.
@@ -162,6 +170,8 @@ These are only tested:
   missed another's save, and two tabs that race at once all behave as described.
 - In the windows above, the clock and Show ghost are clear of the boat and the controls. The
   homecoming needs no scrolling in the smallest of them.
+- Only the words "New best!" are marked as strong. That they come out bold and gold was checked by
+  eye.
 
 ## Choices that the brief left open
 
@@ -186,7 +196,10 @@ These are only tested:
 - Forget best also ends the race in other tabs. But one that holds a best that it couldn't save
   keeps it until it closes, or until it's forgotten there.
 - Show ghost is on the page only while there's a best, so that a newcomer sees just the clock. The
-  chart shrinks to make room for them in a very short window.
+  chart shrinks to make room for them in a very short window. The clock may cover the hat at the
+  start.
+- A pile's number is sized to fit inside its second ring, so it can be smaller than a lone eddy's.
+  The tokens of both fluids go over the handles at the tips of the sail and the rudder.
 - It's a toy. Both fluids are flat sheets whose eddies take no notice of the hull or the shore, and
   the weights and drags were chosen for feel. The boom and the rudder can swing over land.
 
@@ -196,7 +209,7 @@ It's all in site/src.
 
 | Files | What they hold |
 |-|-|
-| wake, merging, tokens | The rules of spin, and what Show spin marks, with their claims |
+| wake, merging, tokens, piles | The rules of spin, and what Show spin marks, with their claims |
 | flow, foil, equations | How eddies move, how a surface sheds them, and the force on it |
 | spar, cloth, hull, boat, helm | The dinghy, and the hands that work it |
 | bay, lilies, speck, mist, pollen, voyage, camera, scene | The world around it |
