@@ -86,7 +86,7 @@ These must always hold:
 
 ## The rules
 
-Spin is a whole number, and clockwise is positive. These are proved, for any step that returns:
+Spin is a whole number, and clockwise is positive. These are proved:
 
 - In each fluid, the spin around the surface is always exactly opposite to that of its eddies, and
   there are never more than 120 eddies. The sums for each panel are those of the eddies.
@@ -98,20 +98,21 @@ Spin is a whole number, and clockwise is positive. These are proved, for any ste
      eddies up, two do merge, if any two are distant.
   3. Just the spin that the surface loses is shed, as one new eddy, or into the newest if there are
      already 120.
-- Show spin paints a token for each surface, and shows each eddy in exactly one token of its own
-  fluid. A token is given the exact sum of its eddies to write, and a second ring just if it has
-  several. An eddy that's alone is shown at its own place. One of a single unit is always alone, has
-  no number, and is painted before every token that has one.
-- Two tokens are piled only if they overlap, and no two of a fluid's numbered eddies or piles are
-  left overlapping.
+- Show spin paints a token for each surface, and counts each eddy in exactly one token of its own
+  fluid. A token's number is the exact sum of its eddies, and a pile has a second ring, which no
+  other token has. A lone eddy's token lies at that eddy's place.
+- A one-unit eddy joins no pile, has no number, and is painted before all the numbers.
+- Two tokens are piled only if they overlap, and no two numbered eddies or piles of the same fluid
+  are left overlapping. That doesn't mean that every number can be seen. A token of the other fluid,
+  or a surface's own, can cover one completely.
 - You aren't home while anything is still adrift. A thing comes aboard only when it's reported as
   fetched, and stays aboard. Whenever things are within reach, one is fetched. With everything
   aboard, reaching the jetty is home, and that's reported once.
 
-The proofs count spin, and say nothing of distances or speeds. They take the code's word for which
-eddies are distant, where the flow takes them, which tokens overlap, what's within reach and where
-the jetty is. They don't say where a merged eddy or a pile lies or how wide it is, and they stop
-short of the canvas and the markup. So these are only tested:
+The proofs count spin, and say nothing of distances or speeds. So they don't check which eddies are
+distant, where the flow takes them, which tokens overlap, what's within reach or where the jetty is.
+Nor do they say where a merged eddy or a pile lies, how wide it is, or how anything looks on the
+screen. These are only tested:
 
 - Strokes shed eddies from the trailing edge. *Distant* means what it says below, distant neighbors
   do merge, and the closest pair goes first. A stroke after a rest leaves whirls too.
@@ -140,25 +141,28 @@ short of the canvas and the markup. So these are only tested:
   The buttons fall in even rows, clear of the panels, and the labels under the figures stay apart.
   The notice that something's been fetched is clear of the boat, the errand and the controls.
 
-That the spin to be shed is a finite number is checked on every step, which panics if it isn't.
+It isn't proved that the simulation never blows up. Each step checks that the spin it sheds is a
+finite number, and stops with an error if it isn't.
 
 ### The race
 
 These are proved:
 
-- The clock starts in the frame in which the sail's or the rudder's angle first changes. It then
-  gains just the time that it's given for each frame, and stops at home. There's a split for each
-  thing aboard, and the last one only once the boat is home.
-- A voyage becomes the best just when it's home in under ten minutes, and is faster in whole tenths
-  than any best that stands. The best's times and its ghost's poses are then all that voyage's.
-- The best gets slower or goes only by being forgotten, or when one that was saved is no longer in
-  storage. Short of that, a voyage keeps the rival that it set off against.
-- The ghost's pose depends on just the rival and the player's clock. There's one whenever there's a
-  rival, until the player is home.
+- The clock starts when the sail or the rudder first moves, adds up the frames' times, and stops at
+  home. There's a split for each thing aboard, and the last one only once the boat is home.
+- A voyage that gets home becomes the best if it took under ten minutes and beats any best that
+  stands, in whole tenths. No other does. The best's times and its ghost then both come from that
+  voyage's record.
+- A tab's best never gets slower or disappears, unless it's forgotten or the saved copy is lost.
+  Short of that, a voyage races the same best from start to finish.
+- While there's a best to race and you aren't home, there's a ghost. Where it lies depends only on
+  that best and your clock.
 - The page writes to storage only after reading it afresh and finding a new best, or after a yes to
   Forget best.
 
-These are only tested:
+The proofs don't cover how a frame is timed, how the boat's path is recorded and replayed, or what's
+put in storage. So it isn't proved that the saved best only gets faster, and Limits has a case where
+it doesn't. These are only tested:
 
 - The ghost is within 10 cm and 10° after every frame of the voyage that it copies, with frames of
   any length up to 50 ms. It's drawn in that pose, see-through and under the boat.
