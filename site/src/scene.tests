@@ -2,6 +2,7 @@ import math { pi, tau }
 import ./flow { Vortex }
 import ./spar { Part, Spar }
 import ./speck { Speck }
+import ./vector { wrap_angle }
 
 fn after(seconds: Int, take helm: Helm) -> Scene {
   var scene = Scene(Vector(900.0, 900.0))
@@ -258,6 +259,54 @@ test "a boat that has been backing goes ahead again when either part swings abou
 test "a wide fling of the rudder goes ahead too" {
   hand = Hand.fling(each(10, 35, 150), each(100, 175), 0.1)
   expect gain_from_rest([(:rudder, hand)], each(20, 144)) > 0.0
+}
+
+// The sail has four seconds to drift to one aim. Then it's given another, and is worked at once for
+// 15 seconds. The hand may skip the start of its rhythm, so that it begins on the other side.
+data Change { from: Int, to: Int, hand: Hand, skipped_seconds: F64 = 0.0 }
+
+// The stray is the most degrees that the boom is from its new aim, from three seconds on.
+data Outcome { stray: F64 = 0.0, meters: F64 = 0.0 }
+
+fn Change.outcome(self, frame_rate: Int) -> Outcome {
+  var scene = Scene(Vector(900.0, 900.0)), helm = Helm(false), outcome = Outcome {}
+  seconds = 1.0 / F64(frame_rate)
+  helm.rhythm(:sail).aim = @from
+  for _ in 0..4 * frame_rate { scene.move_boat(edit helm, seconds) }
+
+  helm.rhythm(:sail).aim = @to
+  for frame in 0..15 * frame_rate {
+    @hand.work(:sail, edit helm, scene, @skipped_seconds + F64(frame) * seconds)
+    before = scene.boat.hull
+    scene.move_boat(edit helm, seconds)
+    outcome.meters += before.to_boat(scene.boat.hull.position).x
+    offset = wrap_angle(scene.boat.boom.angle - F64(@to).to_radians()).abs().to_degrees()
+    if frame + 1 >= 3 * frame_rate { outcome.stray = max(outcome.stray, offset) }
+  }
+
+  outcome
+}
+
+test "keys that begin with the sail near the bow bring it astern, and take the boat ahead" {
+  set_time_limit(120s)
+  (from, stroke_seconds) = each((150, 0.5), (-150, 0.5), (180, 0.15), (180, 0.2), (180, 0.3))
+  skipped_seconds = each(0.0, stroke_seconds)
+  change = Change { from, to: 0, hand: :keys(stroke_seconds), skipped_seconds }
+  outcome = change.outcome(each(20, 60, 144))
+  expect outcome.stray <= 60.0 and outcome.meters >= 2.0
+}
+
+test "keys that begin with the sail astern take it to an aim over the bow, and back the boat" {
+  set_time_limit(120s)
+  change = Change {
+    from: 0,
+    to: each(180, -180),
+    hand: :keys(0.3),
+    skipped_seconds: each(0.0, 0.3),
+  }
+
+  outcome = change.outcome(each(20, 60, 144))
+  expect outcome.stray <= 60.0 and outcome.meters <= -2.0
 }
 
 // The page counts no frame as longer than 50 ms, but one may take no time at all.
