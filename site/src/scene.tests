@@ -309,6 +309,26 @@ test "keys that begin with the sail astern take it to an aim over the bow, and b
   expect outcome.stray <= 60.0 and outcome.meters <= -2.0
 }
 
+// In degrees to starboard of astern.
+type Aim = Int where -180 <= it <= 180
+
+test "wherever the sail starts, the keys and the switch have it about its aim in three seconds" (
+  aim: Aim,
+  distance: Aim,
+  tempo: Tempo,
+  starts_with_d: Bool,
+  frame_rate: FrameRate,
+) {
+  set_time_limit(300s)
+
+  // Each run also starts as far from the aim as it can.
+  from = aim + each(distance, 180)
+  stroke_seconds = 60.0 / F64(tempo)
+  hand = each(Hand.keys(stroke_seconds), Hand.switch(tempo))
+  skipped_seconds = if starts_with_d { stroke_seconds } else { 0.0 }
+  expect Change { from, to: aim, hand, skipped_seconds }.outcome(frame_rate).stray <= 60.0
+}
+
 // The page counts no frame as longer than 50 ms, but one may take no time at all.
 type FrameMicroseconds = Int where 0 <= it <= 50_000
 
