@@ -21,6 +21,11 @@ It's a web page written in Stet, whose pages are experimental. It has only been 
   when the page opens, unless your device asks for less motion. Choosing a tempo turns one on.
 - **Show spin** (N) marks the eddies with their spins. P pauses, and ? opens the help.
 
+These must always hold:
+
+- Wherever the sail starts, and at any frame rate, even strokes of A and D have it swinging about
+  its Aim within three seconds.
+
 ## Show spin's piles
 
 - Where the discs of two eddies' numbered tokens overlap, they're shown as one **pile**, with the
@@ -76,6 +81,8 @@ These must always hold:
 - A slow fling may be caught in its own eddies. A sail that's flung 50° to 75° and held, at 42
   strokes a minute or fewer, then misses the 2 m or loses a little ground. 1 of 17,000 random runs
   did, by 7 cm.
+- Quick keys don't leave the boom time to reach either side, so it swings lopsidedly about its Aim.
+  At five strokes a second or more, it may keep to one side of it.
 - A sail that's aimed abeam is for turning, and not for going ahead.
 - The steering keys go by their places on a QWERTY keyboard. On a French one it's Q and D that work,
   though the page says A and D.
@@ -126,6 +133,8 @@ screen. These are only tested:
   that are tried go up to 175° to each side, and are eased, steady, or flung in as little as a tenth
   of a second. Faster isn't always better. Brisk strokes also bring a boat that's backing ahead
   again.
+- From any start, at 10 to 400 strokes a minute and 20 to 165 frames a second, the keys and the
+  switch keep the boom within 60° of its Aim from three seconds on.
 - The boat goes backward and around as described, stays put if it's left alone, and keeps its
   hull off the shore and the jetty, however it's worked. Neither thrashing nor uneven frames blow up
   the simulation.

@@ -124,7 +124,10 @@ pub fn Helm.pull(self, part: Part, boat: Boat, camera: Camera) -> F64 {
       :rudder => grip.angle(boat, camera)
     }
   } else if @keys.last_where(held => held.part == part) is some(key) {
-    aim + key.side * key_sweep
+    // From far off, the short ways to the two sides go opposite ways around the mast, and strokes
+    // would cancel out. So the boom heads for its aim until both sides are within one pull.
+    is_near_aim = wrap_angle(aim - spar.angle).abs() + key_sweep <= longest_pull
+    if is_near_aim { aim + key.side * key_sweep } else { aim }
   } else if rhythm.is_rocking {
     aim + rocking_sweep * (pi * rhythm.strokes).sin()
   } else {
