@@ -1,0 +1,39 @@
+// The notice that something has been fetched.
+import json
+import test_tabs { BrowserTab, css, wait }
+import ./passages { sailed }
+import ./tabs { open_against, steer_by_errand }
+import ./voyage { Thing }
+
+with test_tabs
+
+fn aboard(tab: BrowserTab) -> Int { 3 - tab.count(css(".chart circle")) }
+
+// Sails on at the fastest tempos, and stops within a quarter second of the next fetch.
+fn fetch_next(tab: BrowserTab) {
+  count = aboard(tab)
+  for part in ["Sail", "Rudder"] { tab.type("{part} tempo", "150") }
+  for quarter in 0..200 {
+    if quarter % 4 == 0 { steer_by_errand(tab) }
+    wait(250ms)
+    if aboard(tab) > count { return }
+  }
+
+  panic("nothing was fetched")
+}
+
+test "with the mouse resting on the title, each notice takes the place of the last" {
+  set_time_limit(300s)
+  (width, height, is_racing) = each((1200, 800, false), (480, 320, true))
+  tab = open_against(
+    if is_racing { json.encode(sailed([90_000, 91_000, 92_000, 93_000])) } else { none }
+  )
+  tab.resize(width, height)
+  tab.point_at(css("#bay"), 150.0, 35.0)
+  for thing in Thing.all {
+    fetch_next(tab)
+    expect tab.count(css(".toast")) == 1 and tab.has_text(css(".toast"), thing.remark)
+    expect tab.has_text(css(".toast"), "s ahead") == is_racing
+    expect not tab.bounding_box(css(".toast")).overlaps(tab.bounding_box(css(".errand")))
+  }
+}
