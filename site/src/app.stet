@@ -29,6 +29,9 @@ claim never uses Logbook.enter except [Scene.advance]
 claim never uses Storage.set except [racing.finish, racing.forget]
 claim before racing.forget() { dialog.confirm returned true }
 
+// There's room for just one notice above the errand, and a plain toast can't be taken down.
+claim never uses toasts.show
+
 view Page() {
   <main
     class="dark"
