@@ -20,11 +20,14 @@ It's a web page written in Stet, whose pages are experimental. It has only been 
 - **Keep flapping** and **Keep waggling** hold a rhythm for you until you take over. Both are on
   when the page opens, unless your device asks for less motion. Choosing a tempo turns one on.
 - **Show spin** (N) marks the eddies with their spins. P pauses, and ? opens the help.
+- A **notice** of each fetch takes the title's place for five seconds, or for longer while the mouse
+  is on it. There's one at most, so a new one replaces the last.
 
 These must always hold:
 
 - Wherever the sail starts, and at any frame rate, even strokes of A and D have it swinging about
   its Aim within three seconds.
+- A notice never covers the errand.
 
 ## Show spin's piles
 

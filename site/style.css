@@ -152,6 +152,7 @@ dialog h2 { outline: none; font-size: 1.6rem }
 /* A notice takes the place of the title, which is all that a small screen can spare. */
 .toasts { --toasts-inset: 0.5rem auto auto 1rem; width: min(26rem, 100vw - 7.2rem, 74vw - 1rem); padding: 0 }
 .toast { white-space: pre-line }
+.toast button:empty { display: none }
 main:has(.toast) :is(h1, .hint) { opacity: 0 }
 
 @media (max-width: 46rem), (max-height: 520px) {

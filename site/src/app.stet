@@ -31,6 +31,7 @@ claim before racing.forget() { dialog.confirm returned true }
 
 // There's room for just one notice above the errand, and a plain toast can't be taken down.
 claim never uses toasts.show
+claim never uses toasts.show_with_button except [play.announce]
 
 view Page() {
   <main

@@ -37,3 +37,24 @@ test "with the mouse resting on the title, each notice takes the place of the la
     expect not tab.bounding_box(css(".toast")).overlaps(tab.bounding_box(css(".errand")))
   }
 }
+
+fn expect_notice_for_five_seconds(tab: BrowserTab, thing: Thing) {
+  tab.press("p")
+  wait(4500ms)
+  expect tab.count(css(".toast")) == 1 and tab.has_text(css(".toast"), thing.remark)
+  wait(750ms)
+  expect tab.count(css(".toast")) == 0
+}
+
+test "a notice that replaces another has its own five seconds" {
+  set_time_limit(120s)
+  tab = open_against(none)
+  fetch_next(tab)
+
+  // The mouse keeps the hat's notice up until the bottle is fetched.
+  tab.hover(css(".toast"))
+  fetch_next(tab)
+  tab.hover(css("#sail h2"))
+  expect tab.is_visible("Dismiss") and not tab.is_visible(css(".toast button:empty"))
+  expect_notice_for_five_seconds(tab, :bottle)
+}

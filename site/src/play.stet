@@ -34,13 +34,21 @@ pub fn advance(seconds: F64) {
   match (news else return) {
     :fetched(thing) => {
       gap = racing.race.gap(@scene.logbook, @scene.logbook.splits.size - 1)
-      toasts.show(notice_text(thing, gap), kind: :success)
+      announce(notice_text(thing, gap))
     }
     :home => {
       racing.finish(@scene.logbook)
       show_dialog(:homecoming)
     }
   }
+}
+
+// Only a toast with a button goes when its caller is stopped. So the notice has a blank one, which
+// the style sheet hides.
+pub action announce(text: Str) {
+  restart if running
+
+  _ = await toasts.show_with_button(text, "", kind: :success, duration: 5s)
 }
 
 pub fn show_dialog(dialog: Dialog) {
