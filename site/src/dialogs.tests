@@ -1,8 +1,8 @@
-// The help, and forgetting the best from there.
+// Closing the homecoming and the help, and forgetting the best from there.
 import json
 import test_tabs { BrowserTab, css, wait }
 import ./passages { sailed }
-import ./tabs { best_text, clock, has_ghost, on_chart, open_against, sail_until }
+import ./tabs { best_text, clock, has_ghost, on_chart, open_against, sail_home, sail_until }
 
 with test_tabs
 
@@ -13,6 +13,34 @@ test "the help explains a pile's second ring" {
     css("dialog"),
     "in the water. A second ring marks a pile of overlapping eddies",
   )
+}
+
+test "a click or a drag beside the homecoming leaves it open, and Escape closes it" {
+  set_time_limit(300s)
+  tab = open_against(none)
+  _ = sail_home(tab)
+  before = (tab.texts(css("dialog tbody tr")), on_chart(tab, ".boat"))
+  expect before.0.size == 4
+  for dragged in [0.0, 150.0] {
+    tab.point_at(css("dialog"), 20.0, -30.0)
+    tab.pointer_down()
+    tab.point_at(css("dialog"), 20.0 + dragged, -30.0)
+    tab.pointer_up()
+    wait(500ms)
+    expect (tab.texts(css("dialog tbody tr")), on_chart(tab, ".boat")) == before
+  }
+
+  tab.press("escape")
+  expect tab.count(css("dialog")) == 0
+}
+
+test "a click beside the help closes it" {
+  tab = open_against(none)
+  tab.click("Help")
+  tab.point_at(css("dialog"), -8.0, 100.0)
+  tab.pointer_down()
+  tab.pointer_up()
+  expect tab.count(css("dialog")) == 0
 }
 
 fn saved_best() -> Text { json.encode(sailed([9700, 26_300, 51_500, 75_100])) }
