@@ -65,6 +65,8 @@ These must always hold:
   were. Each notice gives its gap, and the homecoming lists them all. A voyage races the best that
   stood when its clock started, but is a "New best" only if it beats the one that stands at the end.
   The homecoming says those words in bold gold.
+- **The homecoming** stays open until Keep drifting, Sail again or Escape. A click, tap or drag
+  outside it does nothing.
 
 These must always hold:
 

@@ -134,6 +134,9 @@ dialog .stats { display: grid; grid-template-columns: repeat(3, 1fr); gap: 1rem 
 dialog p { color: inherit }
 dialog h2 { outline: none; font-size: 1.6rem }
 
+/* A stroke that begins beside the homecoming doesn't select its text. */
+.homecoming::backdrop { user-select: none }
+
 .splits { --row-background: #0a2733 }
 .splits :is(th, td) { height: auto; padding-block: 0.3rem; background: none }
 

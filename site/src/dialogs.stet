@@ -1,4 +1,4 @@
-import widgets/dialog { Dialog }
+import widgets/dialog { AlertDialog, Dialog }
 import widgets/shortcuts
 import ./commands
 import ./play
@@ -6,8 +6,9 @@ import ./racing
 import ./splits { Splits }
 import ./wording { cheer, clock_text, verdict_text }
 
+// It opens while the player may still be flapping, so a press outside it mustn't close it.
 pub view Homecoming() {
-  <Dialog class="homecoming" aria-label="Home" on.close={play.close_dialog()}>
+  <AlertDialog class="homecoming" aria-label="Home" on.close={play.close_dialog()}>
     <h2>"Home, without a breath of wind"</h2>
     <dl class="stats">
       <div><dt>"Time"</dt><dd>{clock_text(play.scene.logbook.tenths())}</dd></div>
@@ -29,7 +30,7 @@ pub view Homecoming() {
       <button class="primary" autofocus on.click={play.close_dialog()}>"Keep drifting"</button>
       <button on.click={play.start_over()}>"Sail again"</button>
     </div>
-  </Dialog>
+  </AlertDialog>
 }
 
 pub view Help() {

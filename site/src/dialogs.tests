@@ -15,17 +15,24 @@ test "the help explains a pile's second ring" {
   )
 }
 
-test "a click or a drag beside the homecoming leaves it open, and Escape closes it" {
+test "a click, tap or drag beside the homecoming leaves it open, and Escape closes it" {
   set_time_limit(300s)
   tab = open_against(none)
   _ = sail_home(tab)
   before = (tab.texts(css("dialog tbody tr")), on_chart(tab, ".boat"))
   expect before.0.size == 4
-  for dragged in [0.0, 150.0] {
-    tab.point_at(css("dialog"), 20.0, -30.0)
-    tab.pointer_down()
-    tab.point_at(css("dialog"), 20.0 + dragged, -30.0)
-    tab.pointer_up()
+  for (is_touch, end) in [(false, 20.0), (false, 170.0), (true, 20.0), (true, 170.0)] {
+    if is_touch {
+      tab.finger_down(css("dialog"), 20.0, -30.0)
+      tab.finger_move(css("dialog"), end, -30.0)
+      tab.finger_up()
+    } else {
+      tab.point_at(css("dialog"), 20.0, -30.0)
+      tab.pointer_down()
+      tab.point_at(css("dialog"), end, -30.0)
+      tab.pointer_up()
+    }
+
     wait(500ms)
     expect (tab.texts(css("dialog tbody tr")), on_chart(tab, ".boat")) == before
   }
