@@ -58,3 +58,15 @@ test "a notice that replaces another has its own five seconds" {
   expect tab.is_visible("Dismiss") and not tab.is_visible(css(".toast button:empty"))
   expect_notice_for_five_seconds(tab, :bottle)
 }
+
+test "starting over clears the notice at once, and the next has its full five seconds" {
+  set_time_limit(120s)
+  tab = open_against(none)
+  fetch_next(tab)
+  expect tab.has_text(css(".toast"), Thing.hat.remark)
+  tab.click("Start over")
+  expect tab.count(css(".toast")) == 0 and tab.is_visible("Rocking a Becalmed Boat")
+  expect tab.is_visible("Fetch your hat")
+  fetch_next(tab)
+  expect_notice_for_five_seconds(tab, :hat)
+}
