@@ -2,7 +2,7 @@
 import json
 import test_tabs { BrowserTab, css, wait }
 import ./passages { sailed }
-import ./tabs { open_against, steer_by_errand }
+import ./tabs { open_against, sail_home, steer_by_errand }
 import ./voyage { Thing }
 
 with test_tabs
@@ -69,4 +69,18 @@ test "starting over clears the notice at once, and the next has its full five se
   expect tab.is_visible("Fetch your hat")
   fetch_next(tab)
   expect_notice_for_five_seconds(tab, :hat)
+}
+
+// A notice that's under the mouse never goes by itself, so the buttons are pressed by keyboard.
+test "however a voyage ends, its notice goes with it" {
+  set_time_limit(300s)
+  button = each("Sail again", "Keep drifting", "Start over")
+  tab = open_against(none)
+  tab.point_at(css("#bay"), 150.0, 25.0)
+  for _ in Thing.all { fetch_next(tab) }
+  wait(6s)
+  expect tab.has_text(css(".toast"), Thing.duck.remark)
+  if button != "Start over" { _ = sail_home(tab) }
+  tab.press_in(button, "enter")
+  expect tab.count(css(".toast")) == 0 and tab.is_visible("Rocking a Becalmed Boat")
 }
