@@ -27,7 +27,8 @@ These must always hold:
 
 - Wherever the sail starts, and at any frame rate, even strokes of A and D have it swinging about
   its Aim within three seconds.
-- A notice never covers the errand.
+- A notice never covers the errand, and never outlasts its voyage. Getting home clears it at once,
+  and so does starting over.
 
 ## Show spin's piles
 

@@ -64,9 +64,14 @@ test "starting over clears the notice at once, and the next has its full five se
   tab = open_against(none)
   fetch_next(tab)
   expect tab.has_text(css(".toast"), Thing.hat.remark)
-  tab.click("Start over")
+
+  // One that goes from under the mouse mustn't leave the next waiting for the mouse to leave.
+  if each(false, true) { tab.hover(css(".toast")) }
+  tab.press_in("Start over", "enter")
+  tab.hover("Start over")
   expect tab.count(css(".toast")) == 0 and tab.is_visible("Rocking a Becalmed Boat")
   expect tab.is_visible("Fetch your hat")
+  for label in ["Keep flapping", "Keep waggling"] { tab.click(label) }
   fetch_next(tab)
   expect_notice_for_five_seconds(tab, :hat)
 }

@@ -37,6 +37,7 @@ pub fn advance(seconds: F64) {
       announce(notice_text(thing, gap))
     }
     :home => {
+      announce.stop()
       racing.finish(@scene.logbook)
       show_dialog(:homecoming)
     }
@@ -59,6 +60,7 @@ pub fn show_dialog(dialog: Dialog) {
 pub fn close_dialog() { @open_dialog = none }
 
 pub fn start_over() {
+  announce.stop()
   @scene = Scene(@scene.camera.size)
   @helm = @helm.at_rest()
   racing.line_up()
