@@ -37,8 +37,42 @@ def check_phone(tab, width, height):
     expect(tab, where, "all('#sail dd').every(figure => figure.textContent == '0') ? ['no swing'] : []")
 
 
+def windows(font):
+    """README.md's smallest windows, some usual ones, and each side of where the layout changes."""
+    def around(rems):
+        return [int(font * rem) + step for rem in rems for step in (-1, 0, 1)]
+
+    widths = {320, 360, 480, 740, 1200, *around([20, 22.5, 30, 46])}
+    heights = {320, 420, 640, 800, *around([20, 26.25, 32.5])}
+    return [(width, height) for width in sorted(widths) for height in sorted(heights)
+            if width >= 320 and height >= 420 or width >= 480 and height >= 320]
+
+
+def check_every_window(tab, code):
+    for font in [16, 20, 24]:
+        for width, height in windows(font):
+            tab.resize(width, height, font)
+            expect(tab, f"{width} by {height} at {font}", code)
+
+    # A small bay is quick to paint.
+    tab.resize(320, 420, font=16)
+
+
 with open_bay() as tab:
     check_phone(tab, 360, 640)
     check_phone(tab, 740, 360)
+
+    # The bottle's notice is the longest.
+    tab.resize(320, 420, font=16)
+    tab.run("press('Start over'); sailUntil(() => one('.toast')?.textContent.includes('bottle'))")
+    tab.run("press('Pause'); showLongestWords()")
+    check_every_window(tab, "bayFaults()")
+
+    tab.run("press('Resume'); sailUntil(() => one('.homecoming'))")
+    check_every_window(tab, "dialogFaults()")
+    tab.run("press('Keep drifting'); press('Help')")
+    check_every_window(tab, "dialogFaults()")
+    tab.run("press('Forget best')")
+    check_every_window(tab, "dialogFaults()")
 
 sys.exit("\n".join(faults) or 0)

@@ -55,3 +55,84 @@ function outOfReach(selector) {
     return !(isWhole && isClear);
   }).map(element => `${nameOf(element)} is out of reach`);
 }
+
+// Steers by the errand at the fastest tempos.
+async function sailUntil(isDone) {
+  const slide = (label, value) => {
+    const slider = one(`[aria-label="${label}"]`);
+    slider.value = value;
+    slider.dispatchEvent(new Event("input", { bubbles: true }));
+  };
+
+  for (const part of ["Sail", "Rudder"]) slide(`${part} tempo`, 150);
+  for (let second = 0; !isDone(); second++) {
+    if (second == 70) throw Error("the voyage took too long");
+    const errand = one(".errand").textContent;
+    slide("Rudder aim", errand.includes("ahead") ? 0 : errand.includes("port") ? -25 : 25);
+    await runFrames(20);
+  }
+}
+
+// No wait of several seconds ever ends, so a notice stays up to be measured.
+const realTimeout = setTimeout.bind(window);
+window.setTimeout = (callback, delay) => delay > 2000 ? 0 : realTimeout(callback, delay);
+
+// So slow a best makes for long gaps.
+localStorage.setItem("best-voyage", JSON.stringify({
+  splits: [5900, 5910, 5920, 5930],
+  marks: Array(2 * 5930 + 1).fill([0, 0, 0, 0, 0, 0]),
+}));
+
+// These last until the page next changes them.
+function showLongestWords() {
+  const show = (selector, text) => all(selector).forEach(element => element.lastChild.data = text);
+  show("figcaption", "0.0 knots astern");
+  show(".slider + .slider .reading", "175° starboard");
+  show(".ledger div:nth-child(-n + 2) dd", "−1000");
+  show(".errand strong", "Fetch the rubber duck");
+  show(".errand", ", 20 m to starboard.");
+}
+
+function overlaps(selector) {
+  const elements = all(selector), boxes = elements.map(boxOf);
+  return boxes.flatMap((a, i) => boxes.slice(0, i).flatMap((b, j) => {
+    const isApart = a.left >= b.right || b.left >= a.right || a.top >= b.bottom || b.top >= a.bottom;
+    return isApart ? [] : [`${nameOf(elements[i])} overlaps ${nameOf(elements[j])}`];
+  }));
+}
+
+const scrollsSideways = selector => all(selector)
+  .filter(element => element.scrollWidth > element.clientWidth)
+  .map(element => `${element.className || element.tagName} scrolls sideways`);
+
+// At 16 pixels the smallest words are the best's, at 0.56 of the default font.
+const tooSmall = selector => all(selector)
+  .filter(element => parseFloat(getComputedStyle(element).fontSize) < 0.559 * rem())
+  .map(element => `${nameOf(element)} is too small`);
+
+function bayFaults() {
+  const parts = "input, .glass:is(button), .panel :is(h2, label, dt, dd), .slider span, figcaption, .clock span, .errand";
+  const faults = [...outOfReach(parts), ...tooSmall(parts), ...scrollsSideways("html")];
+  if (innerWidth >= 360) faults.push(...overlaps(".ledger dd"));
+
+  // A finger can't scroll from the bay, so the bay must never fill a window that has to scroll.
+  const scrollable = document.documentElement.scrollHeight - innerHeight;
+  if (scrollable > 0 && rem() <= 16) faults.push("it scrolls");
+  if (scrollable > 0 && one("#bay").clientHeight > innerHeight - 48) faults.push("the bay fills it");
+  for (let top = 0; top <= scrollable; top += 20) {
+    scrollTo(0, top);
+    faults.push(...overlaps(".toast, .errand, .glass"));
+  }
+
+  return [...new Set(faults)];
+}
+
+function dialogFaults() {
+  const parts = "dialog:last-of-type :is(h2, dt, dd, th, td, button)";
+  return [
+    ...outOfReach(parts),
+    ...tooSmall(parts),
+    ...overlaps(parts),
+    ...scrollsSideways("dialog, .splits, .splits *:has(table)"),
+  ];
+}
