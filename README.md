@@ -8,7 +8,7 @@ best voyage. Or just stir.
 It's a web page written in Stet, whose pages are experimental. It has only been tried in Chromium.
 
     stet run        # serves the page, and needs Node 22.15 or later
-    stet test       # the page's tests need Chromium
+    stet test       # the page's tests need Chromium, and with --scripts Python 3.10 too
     stet prove
 
 ## How to sail
@@ -29,6 +29,10 @@ These must always hold:
   its Aim within three seconds.
 - A notice never covers the errand, and never outlasts its voyage. Getting home clears it at once,
   and so does starting over.
+- With a default font of up to 24 pixels, in a window of at least 320 by 420 or 480 by 320, every
+  control and figure is within reach, and the text grows with the font. If a font over 16 pixels
+  leaves too little room, the bay gets a row to itself and the page scrolls up and down. A drag on
+  the bay never scrolls it.
 
 ## Show spin's piles
 
@@ -152,9 +156,16 @@ screen. These are only tested:
   first, for up to 120 eddies.
 - Ten seconds with both Tempos at 150 give the same boat, clock and figures with Show spin on or
   off. While paused, turning it off and on gives the same picture.
-- In a window of at least 320 by 420, or 480 by 320, everything fits and no two controls overlap.
-  The buttons fall in even rows, clear of the panels, and the labels under the figures stay apart.
-  The notice that something's been fetched is clear of the boat, the errand and the controls.
+- With a 16-pixel font, in a window of at least 320 by 420, or 480 by 320, everything fits and no
+  two controls overlap. The buttons fall in even rows, clear of the panels, and the labels under the
+  figures stay apart. The notice that something's been fetched is clear of the boat, the errand and
+  the controls.
+- With fonts of 20 and 24 pixels, in those windows, each control and figure on the page and in its
+  dialogs can be scrolled to and seen whole, and the notice stays clear of the errand. On a phone, a
+  finger on the bay swings the sail, and one on the title scrolls. A Stet test can't set the
+  browser's font, so test/large_text.py checks these.
+- There's one notice at most, and it goes with its voyage. A press outside the homecoming leaves it
+  open.
 
 It isn't proved that the simulation never blows up. Each step checks that the spin it sheds is a
 finite number, and stops with an error if it isn't.
@@ -188,7 +199,7 @@ it doesn't. These are only tested:
 - What's saved reads back, and text that isn't a whole voyage doesn't. Full storage, a tab that
   missed another's save, and two tabs that race at once all behave as described.
 - In the windows above, the clock and Show ghost are clear of the boat and the controls. The
-  homecoming needs no scrolling in the smallest of them.
+  homecoming needs no scrolling in the smallest of them, with a 16-pixel font.
 - Only the words "New best!" are marked as strong. That they come out bold and gold was checked by
   eye.
 
@@ -224,7 +235,7 @@ it doesn't. These are only tested:
 
 ## The code
 
-It's all in site/src.
+It's all in site/src, apart from the test of large text, which is in test/.
 
 | Files | What they hold |
 |-|-|

@@ -5,7 +5,13 @@
 :root {
   --font-heading: "Iowan Old Style", "Palatino Linotype", Palatino, Georgia, serif;
   --faint: #b5c9cf;
+
+  /* The layout goes by how many rems fit in the window, less any scroll bar. */
+  container: window / size;
+  height: 100%;
 }
+
+:root:has(:modal) { overflow: hidden }
 
 /* The canvas fills the window, and everything else floats around its edges. */
 main {
@@ -108,16 +114,20 @@ main > header p { max-width: 32rem; margin: 0.3rem 0 0 }
 }
 
 /* Two full panels, with a column of buttons between them, need 46rem. */
-@media (max-width: 46rem), (max-height: 520px) {
+@container window (width <= 46rem) or (height <= 32.5rem) {
   main { grid-template-columns: 11.8rem 1fr 11.8rem; gap: 0.35rem; padding: 0.4rem }
   main > header { padding: 0.3rem }
   h1 { font-size: 1.25rem }
   .hint, .errand { font-size: 0.8rem }
+}
+
+/* On a resize, Chromium doesn't restyle what's in one container by a query of another. */
+@media (width <= 46rem), (height <= 32.5rem) {
   .buttons button { padding-inline: 0.6rem }
 }
 
 /* On a narrow screen, the panels go below the canvas. */
-@media (max-width: 46rem) and (orientation: portrait), (width < 30rem) {
+@container window ((width <= 46rem) and (orientation: portrait)) or (width < 30rem) {
   main {
     grid-template:
       "title title chart" 1fr
@@ -141,7 +151,7 @@ dialog h2 { outline: none; font-size: 1.6rem }
 .splits :is(th, td) { height: auto; padding-block: 0.3rem; background: none }
 
 /* The homecoming closes up, so that it fits a small window without scrolling. */
-@media (max-width: 30rem), (max-height: 520px) {
+@container window (width <= 30rem) or (height <= 32.5rem) {
   .homecoming { padding: 0.7rem; font-size: 0.78rem; line-height: 1.25 }
   .homecoming > * { margin-block: 0 0.35rem }
   .homecoming > .row { margin: 0.5rem 0 0 }
@@ -158,7 +168,50 @@ dialog h2 { outline: none; font-size: 1.6rem }
 .toast button:empty { display: none }
 main:has(.toast) :is(h1, .hint) { opacity: 0 }
 
-@media (max-width: 46rem), (max-height: 520px) {
+@container window (width <= 46rem) or (height <= 32.5rem) {
   .toasts { --toasts-inset: 0 auto auto 0.4rem }
   .toast { gap: 0.2rem; padding: 0.3rem 0.5rem; font-size: 0.75rem; line-height: 1.15 }
+}
+
+/*
+Everything above needs 20 by 26.25 rems, or 30 by 20. Where larger text leaves fewer, the page
+scrolls. The bay has a row to itself, and never fills the window, since a finger can't scroll there.
+The first condition holds only if the font is over 16 pixels.
+*/
+@container window (width < calc((1rem - 16px) * 9999)) and
+  ((width < 22.5rem) or (height < 20rem) or ((width < 30rem) and (height < 26.25rem))) {
+  main {
+    grid-template:
+      "title title title" auto
+      "bay bay chart" min(70cqh, 80cqw)
+      "buttons buttons buttons" auto
+      "sail rudder rudder" auto / calc(50% - 0.175rem) 1fr 6.5rem;
+    height: auto;
+    min-height: 100dvh;
+  }
+
+  #bay { grid-row: 2 / 3 }
+  .corner { min-width: 5.2rem; padding-block: 0.35rem }
+
+  /* The bay mustn't jump when the errand wraps. */
+  .errand { min-height: 2lh }
+
+  /* A notice scrolls with the title, or the errand would pass under it. */
+  .toasts { position: absolute !important; width: min(26rem, 100% - 0.8rem) }
+
+  @container window (width < 22.5rem) {
+    main {
+      grid-template:
+        "title title" auto
+        "bay bay" min(70cqh, 80cqw)
+        "buttons chart" auto
+        "sail sail" auto
+        "rudder rudder" auto / 1fr 6.5rem;
+    }
+
+    .corner { height: auto; padding-block: 0 }
+    dialog { width: calc(100vw - 0.8rem) }
+    dialog .stats { gap: 0.4rem }
+    .splits :is(th, td) { white-space: normal }
+  }
 }

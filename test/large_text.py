@@ -11,10 +11,10 @@ def expect(tab, where, code):
     faults.extend(f"{where}: {fault}" for fault in tab.run(code))
 
 
-def swipe(tab, x, y, rise):
+def swipe(tab, x, y, fall):
     tab.call("Input.dispatchTouchEvent", type="touchStart", touchPoints=[{"x": x, "y": y}])
     for step in range(1, 9):
-        point = {"x": x, "y": y - rise * step / 8}
+        point = {"x": x, "y": y + fall * step / 8}
         tab.call("Input.dispatchTouchEvent", type="touchMove", touchPoints=[point])
         tab.run("runFrames(1).then(redraw)")
     tab.call("Input.dispatchTouchEvent", type="touchEnd", touchPoints=[])
@@ -29,12 +29,16 @@ def check_phone(tab, width, height):
     tab.run("runFrames(20)")
     expect(tab, where, "outOfReach('input, button, .ledger dd, figcaption')")
 
-    # The mast is a little to the right of the middle of the bay.
-    tab.run("press('Start over'); scrollTo(0, 0); runFrames(2)")
+    # The mast is a little to the right of the middle of the bay. A drag that's below it takes the
+    # sail to starboard, which leaves clockwise eddies.
+    tab.run("press('Start over'); scrollTo(0, 100); runFrames(2)")
     bay = tab.run("one('#bay').getBoundingClientRect().toJSON()")
-    swipe(tab, bay["x"] + bay["width"] / 2 + 20, bay["y"] + bay["height"] / 2, rise=60)
-    expect(tab, where, "scrollY > 0 ? ['a drag of the sail scrolls'] : []")
-    expect(tab, where, "all('#sail dd').every(figure => figure.textContent == '0') ? ['no swing'] : []")
+    swipe(tab, bay["x"] + bay["width"] / 2 + 10, bay["y"] + bay["height"] / 2, fall=60)
+    expect(tab, where, "scrollY != 100 ? ['a drag of the sail scrolls'] : []")
+    expect(tab, where, "+all('#sail dd')[1].textContent > 15 ? [] : ['the sail does not swing']")
+
+    swipe(tab, 20, bay["y"] - 50, fall=60)
+    expect(tab, where, "scrollY < 100 ? [] : ['a finger does not scroll from the title']")
 
 
 def windows(font):
