@@ -96,6 +96,10 @@ These must always hold:
 - A sail that's aimed abeam is for turning, and not for going ahead.
 - The steering keys go by their places on a QWERTY keyboard. On a French one it's Q and D that work,
   though the page says A and D.
+- N, G and P go by their letters, so they may not work on a keyboard without Latin ones. The buttons
+  still do.
+- In Show spin, a token of the other fluid, or a surface's own, may hide a number.
+- Four-digit figures may touch in a window under 360 wide.
 - The panels don't fold away. They and the buttons float over the bay, so on a small phone that's on
   its side they hide part of the boat. At 480 by 320, that's the rudder.
 - A browser has no lock on its storage. If two tabs get home within a few milliseconds of each
