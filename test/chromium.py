@@ -1,4 +1,4 @@
-"""The built page in Chromium, for what a Stet test can't set: the browser's default font."""
+"""The built page in Chromium, for what a Stet test can't do: set the browser's font, or read a style."""
 import contextlib, functools, http.server, json, os, shutil, subprocess, sys, tempfile, threading
 from pathlib import Path
 

@@ -1,4 +1,4 @@
-// This runs in the page before its own script, for large_text.py.
+// This runs in the page before its own script, for the scripts beside it.
 const one = selector => document.querySelector(selector);
 const all = selector => [...document.querySelectorAll(selector)];
 const rem = () => parseFloat(getComputedStyle(document.documentElement).fontSize);

@@ -59,6 +59,18 @@ test "a notice that replaces another has its own five seconds" {
   expect_notice_for_five_seconds(tab, :bottle)
 }
 
+// That the title comes back is checked by test/faded_title.py.
+test "a notice's × takes it down at once, and the next fetch still has its own" {
+  set_time_limit(120s)
+  tab = open_against(none)
+  fetch_next(tab)
+  expect tab.has_text(css(".toast"), Thing.hat.remark)
+  tab.click("Dismiss")
+  expect tab.count(css(".toast")) == 0
+  fetch_next(tab)
+  expect tab.count(css(".toast")) == 1 and tab.has_text(css(".toast"), Thing.bottle.remark)
+}
+
 test "starting over clears the notice at once, and the next has its full five seconds" {
   set_time_limit(120s)
   tab = open_against(none)

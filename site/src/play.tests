@@ -1,6 +1,6 @@
 // The player's hands on the page.
 import test_tabs { BrowserTab, css, wait }
-import ./tabs { is_stirred, ledger, open_bay, open_calm_bay }
+import ./tabs { clock, is_stirred, ledger, open_bay, open_calm_bay }
 
 with test_tabs
 
@@ -30,6 +30,34 @@ test "taking hold of a part stops only its own rocking" {
   expect tab.is_checked("Keep flapping") and not tab.is_checked("Keep waggling")
   tab.press("d")
   expect not tab.is_checked("Keep flapping")
+}
+
+test "a right click takes hold of nothing, and a left click there takes the rudder" {
+  tab = open_bay()
+  tab.point_at(css("#bay"), 330.0, 540.0)
+  tab.right_click(css("#bay"))
+  expect tab.is_checked("Keep flapping") and tab.is_checked("Keep waggling")
+  tab.point_at(css("#bay"), 330.0, 540.0)
+  tab.pointer_down()
+  tab.pointer_up()
+  expect tab.is_checked("Keep flapping") and not tab.is_checked("Keep waggling")
+}
+
+// This point is inside the ring at the rudder's tip, and clear of the blade.
+fn is_rudder_ring_white(tab: BrowserTab) -> Bool {
+  color = tab.color_at(css("#bay"), 331.0, 531.0)
+  [color.r, color.g, color.b].all(level => level > 200)
+}
+
+test "a mouse that rests near the rudder lights its ring and moves nothing, until it leaves" {
+  tab = open_calm_bay()
+  expect not is_rudder_ring_white(tab)
+  tab.point_at(css("#bay"), 350.0, 580.0)
+  wait(500ms)
+  expect is_rudder_ring_white(tab) and clock(tab) == 0 and ledger(tab, "rudder") == [0, 0, 0, 0]
+  tab.hover(css("#rudder h2"))
+  wait(100ms)
+  expect not is_rudder_ring_white(tab)
 }
 
 test "two fingers work both parts at once, unless the touch is interrupted" {
@@ -73,6 +101,23 @@ test "flapping over the bow goes backward, as the help says" {
   tab.type("Sail tempo", "70")
   wait(10s)
   expect tab.has_text(css(".chart"), "knots astern") and meters_east(tab) < -0.5
+}
+
+test "a steering key does nothing while Ctrl or Alt is down" {
+  tab = open_calm_bay()
+  for key in ["ctrl", "a"] { tab.key_down(key) }
+  wait(500ms)
+  for key in ["a", "ctrl"] { tab.key_up(key) }
+  expect clock(tab) == 0 and ledger(tab, "sail") == [0, 0, 0, 0]
+
+  tab.click("Keep flapping")
+  for keys in ["ctrl+a", "alt+d"] {
+    tab.press(keys)
+    expect tab.is_checked("Keep flapping")
+  }
+
+  tab.press("d")
+  expect not tab.is_checked("Keep flapping")
 }
 
 test "a key isn't left stuck by a dialog or by leaving the page" {
