@@ -1,5 +1,7 @@
 import test_tabs { css, open_blank_tab, wait }
-import ./tabs { clock, is_stirred, ledger, open_bay, open_calm_bay, steer_by_errand, tenths_in }
+import ./helpers/tabs {
+  clock, is_stirred, ledger, open_bay, open_calm_bay, steer_by_errand, tenths_in,
+}
 
 with test_tabs
 

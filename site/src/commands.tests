@@ -1,8 +1,7 @@
 // The buttons that change what's shown, and their keys.
-import json
 import test_tabs { BrowserTab }
-import ./passages { sailed }
-import ./tabs { has_ghost, open_against, open_calm_bay }
+import ./helpers/made_up_voyages { usual_best }
+import ./helpers/tabs { has_ghost, open_against, open_calm_bay }
 
 with test_tabs
 
@@ -22,7 +21,7 @@ test "N turns Show spin on, and off again" {
 }
 
 test "Show spin and Show ghost outlast Start over, but not a reload" {
-  tab = open_against(json.encode(sailed([9700, 26_300, 51_500, 75_100])))
+  tab = open_against(usual_best())
   for button in ["Show spin", "Show ghost", "Start over"] { tab.click(button) }
   expect is_on(tab, "Show spin") and not is_on(tab, "Show ghost") and not has_ghost(tab)
   tab.reload()

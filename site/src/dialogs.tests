@@ -1,8 +1,7 @@
 // Closing the homecoming and the help, and forgetting the best from there.
-import json
 import test_tabs { BrowserTab, css, wait }
-import ./passages { sailed }
-import ./tabs { best_text, clock, has_ghost, on_chart, open_against, sail_home, sail_until }
+import ./helpers/made_up_voyages { usual_best }
+import ./helpers/tabs { best_text, clock, has_ghost, on_chart, open_against, sail_home, sail_until }
 
 with test_tabs
 
@@ -50,8 +49,6 @@ test "a click beside the help closes it" {
   expect tab.count(css("dialog")) == 0
 }
 
-fn saved_best() -> Text { json.encode(sailed([9700, 26_300, 51_500, 75_100])) }
-
 fn ask(tab: BrowserTab) {
   tab.click("Help")
   tab.click("Forget best")
@@ -59,7 +56,7 @@ fn ask(tab: BrowserTab) {
 }
 
 test "declining to forget the best changes nothing" {
-  tab = open_against(saved_best())
+  tab = open_against(usual_best())
   ask(tab)
   if each(true, false) { tab.click("Cancel") } else { tab.press("escape") }
   tab.click("Back to the boat")
@@ -70,7 +67,7 @@ test "declining to forget the best changes nothing" {
 
 test "forgetting in mid-voyage removes the best, its ghost and later gaps, and nothing else" {
   set_time_limit(120s)
-  tab = open_against(saved_best())
+  tab = open_against(usual_best())
   tab.set_storage_full(true)
   _ = sail_until(tab, () => clock(tab) >= 20)
   ask(tab)
@@ -88,7 +85,7 @@ test "forgetting in mid-voyage removes the best, its ghost and later gaps, and n
 }
 
 test "a best that's forgotten in one tab is forgotten in another that's racing it" {
-  (tab, other) = (open_against(saved_best()), open_against(saved_best()))
+  (tab, other) = (open_against(usual_best()), open_against(usual_best()))
   other.click("Keep flapping")
   wait(200ms)
   expect has_ghost(other)

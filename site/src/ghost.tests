@@ -4,11 +4,11 @@ import test_tabs { BrowserTab, TestColor, css, wait }
 import ./helm { Helm }
 import ./logbook { Logbook }
 import ./passage { Passage }
-import ./passages { sailed }
+import ./helpers/made_up_voyages { usual_best }
 import ./pose { Pose }
 import ./scene { Scene }
 import ./spar { Part, Spar }
-import ./tabs { clock, has_ghost, ledger, on_chart, open_against }
+import ./helpers/tabs { clock, has_ghost, ledger, on_chart, open_against }
 import ./vector { Vector }
 
 with test_tabs
@@ -21,15 +21,13 @@ fn moored(pose: Pose) -> Text {
   json.encode(Passage.of(logbook) else panic("it should count"))
 }
 
-fn eastbound() -> Text { json.encode(sailed([9700, 26_300, 51_500, 75_100])) }
-
 test "a new browser has no ghost, and nothing to show one with" {
   tab = open_against(none)
   expect not has_ghost(tab) and not tab.is_visible("Show ghost") and tab.count(css(".best")) == 0
 }
 
 test "Show ghost is on at first, and works by a click, a touch and G" {
-  tab = open_against(eastbound())
+  tab = open_against(usual_best())
   expect has_ghost(tab) and tab.attribute("Show ghost", "aria-pressed") == "true"
   tab.click("Show ghost")
   expect not has_ghost(tab) and tab.attribute("Show ghost", "aria-pressed") == "false"
@@ -43,16 +41,16 @@ test "Show ghost is on at first, and works by a click, a touch and G" {
 
 // That ghost goes a meter a second, so its place tells its time.
 fn expect_on_time(tab: BrowserTab) {
-  lead = on_chart(tab, ".ghost-boat")[0] - F64(clock(tab)) / 10.0
+  lead = on_chart(tab, ".ghost-boat").east - F64(clock(tab)) / 10.0
   expect -0.01 <= lead <= 0.11
 }
 
 test "the ghost keeps to the clock through a pause, a spell out of sight, and slow frames" {
   set_time_limit(120s)
-  tab = open_against(eastbound())
+  tab = open_against(usual_best())
   tab.set_frame_rate(30)
   wait(1s)
-  expect on_chart(tab, ".ghost-boat")[0] == 0.0
+  expect on_chart(tab, ".ghost-boat").east == 0.0
   tab.click("Keep waggling")
   for key in ["p", "g"] {
     wait(1s)
@@ -117,8 +115,9 @@ test "the same strokes do the same with no ghost, one that's sailed through, and
   // A scene knows nothing of any ghost.
   var scene = Scene(Vector(400.0, 500.0)), helm = Helm(true)
   for _ in 0..120 { _ = scene.advance(edit helm, 0.05) }
-  [x, y, _] = on_chart(tab, ".boat") else panic("there should be three figures")
-  expect Vector(x, y).distance_to(scene.boat.hull.position) < 0.01 and x > 1.5 and clock(tab) == 60
+  shown = on_chart(tab, ".boat")
+  expect Vector(shown.east, shown.south).distance_to(scene.boat.hull.position) < 0.01
+  expect shown.east > 1.5 and clock(tab) == 60
   for (part, foil) in [("sail", scene.boat.air), ("rudder", scene.boat.water)] {
     sums = foil.wake.ledger()
     expect ledger(tab, part) == [sums.counterclockwise, sums.clockwise, sums.bound, 0]

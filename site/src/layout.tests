@@ -1,9 +1,8 @@
 // Where the controls fall, in windows of different sizes.
-import json
 import test_tabs { BoundingBox, BrowserTab, becomes_true, css, role, wait }
 import ./camera { Camera }
-import ./passages { sailed }
-import ./tabs { open_bay, steer_by_errand }
+import ./helpers/made_up_voyages { saved }
+import ./helpers/tabs { best_key, open_bay, steer_by_errand }
 import ./vector { Vector }
 
 with test_tabs
@@ -81,7 +80,7 @@ fn expect_everything_fits(tab: BrowserTab, width: Int, height: Int) {
 
   boat = boat_box(tab)
   for best in [none, some(quick_best)] {
-    tab.store(:local, "best-voyage", best)
+    tab.store(:local, best_key, best)
 
     // That's the title, the errand, the chart, the clock, two panels and four buttons, and with a
     // best there's Show ghost.
@@ -98,6 +97,17 @@ fn expect_everything_fits(tab: BrowserTab, width: Int, height: Int) {
 
   // The best is beside the clock.
   expect tab.bounding_box(css(".best")).x > tab.bounding_box(role(:timer)).x + 20.0
+}
+
+test "everything fits on a phone, either way up" {
+  (width, height) = each((360, 640), (740, 360))
+  tab = open_bay()
+  tab.resize(width, height)
+  for box in tab.bounding_boxes(css(".glass")) {
+    expect box.x + box.width <= F64(width) and box.y + box.height <= F64(height)
+  }
+
+  expect not tab.overflows_horizontally(css("#rudder"))
 }
 
 test "at 710 by 700, the chart and the rudder's panel are in the window" {
@@ -163,7 +173,7 @@ test "in any window, the longest notice is clear of the boat, the errand and eve
   tab.resize(400, 500)
 
   // So slow a best makes for a long gap.
-  tab.store(:local, "best-voyage", json.encode(sailed([590_000, 591_000, 592_000, 593_000])))
+  tab.store(:local, best_key, saved([590_000, 591_000, 592_000, 593_000]))
   for label in ["Start over", "Keep flapping"] { tab.click(label) }
   tab.type("Rudder tempo", "100")
   for _ in 0..60 {

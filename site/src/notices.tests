@@ -1,8 +1,7 @@
 // The notice that something has been fetched.
-import json
 import test_tabs { BrowserTab, css, wait }
-import ./passages { sailed }
-import ./tabs { open_against, sail_home, steer_by_errand }
+import ./helpers/made_up_voyages { saved }
+import ./helpers/tabs { open_against, sail_home, steer_by_errand }
 import ./voyage { Thing }
 
 with test_tabs
@@ -25,9 +24,7 @@ fn fetch_next(tab: BrowserTab) {
 test "with the mouse resting on the title, each notice takes the place of the last" {
   set_time_limit(300s)
   (width, height, is_racing) = each((1200, 800, false), (480, 320, true))
-  tab = open_against(
-    if is_racing { json.encode(sailed([90_000, 91_000, 92_000, 93_000])) } else { none }
-  )
+  tab = open_against(if is_racing { saved([90_000, 91_000, 92_000, 93_000]) } else { none })
   tab.resize(width, height)
   tab.point_at(css("#bay"), 150.0, 35.0)
   for thing in Thing.all {

@@ -1,5 +1,5 @@
 import test_tabs { BrowserTab, css }
-import ./tabs { open_calm_bay }
+import ./helpers/tabs { open_calm_bay }
 
 with test_tabs
 

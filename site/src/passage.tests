@@ -1,5 +1,5 @@
 import ./helm { Helm }
-import ./passages { logged, sailed }
+import ./helpers/made_up_voyages { logged, sailed }
 import ./scene { Scene }
 import ./spar { Part }
 import ./vector { Vector, wrap_angle }

@@ -1,14 +1,8 @@
 // The player's hands on the page.
 import test_tabs { BrowserTab, css, wait }
-import ./tabs { clock, is_stirred, ledger, open_bay, open_calm_bay }
+import ./helpers/tabs { clock, is_stirred, ledger, on_chart, open_bay, open_calm_bay }
 
 with test_tabs
-
-// How far east of its start the chart shows the boat.
-fn meters_east(tab: BrowserTab) -> F64 {
-  transform = tab.attribute(css(".chart path"), "transform") else panic("there's no boat")
-  transform.replace("translate(", "").cut(' ').0.to_float() else panic("there's no position")
-}
 
 test "dragging the sail to starboard sheds clockwise eddies, and draws it there" {
   tab = open_calm_bay()
@@ -81,7 +75,7 @@ test "tapping either pair of keys in turn drives the boat ahead" {
     tab.key_up(keys[stroke % 2])
   }
 
-  expect tab.has_text(css(".chart"), "knots ahead") and meters_east(tab) > 1.0
+  expect tab.has_text(css(".chart"), "knots ahead") and on_chart(tab, ".boat").east > 1.0
 }
 
 test "flapping fast goes ahead, as the help says" {
@@ -91,7 +85,7 @@ test "flapping fast goes ahead, as the help says" {
   tab.set_frame_rate(60)
   tab.type("Sail tempo", each("150", "130"))
   wait(15s)
-  expect tab.has_text(css(".chart"), "knots ahead") and meters_east(tab) > 2.0
+  expect tab.has_text(css(".chart"), "knots ahead") and on_chart(tab, ".boat").east > 2.0
 }
 
 test "flapping over the bow goes backward, as the help says" {
@@ -100,7 +94,7 @@ test "flapping over the bow goes backward, as the help says" {
   tab.type("Sail aim", "180")
   tab.type("Sail tempo", "70")
   wait(10s)
-  expect tab.has_text(css(".chart"), "knots astern") and meters_east(tab) < -0.5
+  expect tab.has_text(css(".chart"), "knots astern") and on_chart(tab, ".boat").east < -0.5
 }
 
 test "a steering key does nothing while Ctrl or Alt is down" {
@@ -157,17 +151,6 @@ test "the bay waits while the help is open" {
   tab.press("escape")
   wait(500ms)
   expect ledger(tab, "sail") != before
-}
-
-test "everything fits on a phone, either way up" {
-  (width, height) = each((360, 640), (740, 360))
-  tab = open_bay()
-  tab.resize(width, height)
-  for box in tab.bounding_boxes(css(".glass")) {
-    expect box.x + box.width <= F64(width) and box.y + box.height <= F64(height)
-  }
-
-  expect not tab.overflows_horizontally(css("#rudder"))
 }
 
 test "random clicks and keys break nothing" {

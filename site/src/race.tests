@@ -1,4 +1,4 @@
-import ./passages { logged, sailed }
+import ./helpers/made_up_voyages { logged, sailed }
 
 fn home_at(milliseconds: Int) -> List<Int> { [1000, 2000, 3000, milliseconds] }
 

@@ -1,7 +1,7 @@
 // Whole voyages on the page, against bests that are put in its storage.
 import test_tabs { BrowserTab, css, open_blank_tab, wait }
-import ./passages { sailed }
-import ./tabs {
+import ./helpers/made_up_voyages { saved, usual_best }
+import ./helpers/tabs {
   best_text, clock, has_ghost, on_chart, open_against, sail_home, steer_by_errand, tenths_in,
 }
 import ./voyage { Thing }
@@ -47,7 +47,7 @@ test "with garbage for a best, the first voyage home is the best, and is there a
 
 test "a slower voyage is told plainly what the best still is" {
   set_time_limit(300s)
-  tab = open_against(json.encode(sailed([4000, 9000, 15_000, 20_000])))
+  tab = open_against(saved([4000, 9000, 15_000, 20_000]))
   _ = sail_home(tab)
   expect verdict_shown(tab) == "The best is still 0:20.0." and cheers(tab).is_empty()
   expect_homecoming_fits(tab)
@@ -55,7 +55,7 @@ test "a slower voyage is told plainly what the best still is" {
 
 test "with storage full, a new best is announced as not saved, and lasts until the page closes" {
   set_time_limit(300s)
-  tab = open_against(json.encode(sailed([9700, 26_300, 51_500, 75_100])))
+  tab = open_against(usual_best())
   tab.set_storage_full(true)
   _ = sail_home(tab)
   time = tab.texts(css("dialog dd"))[0]
@@ -71,19 +71,19 @@ test "with storage full, a new best is announced as not saved, and lasts until t
   expect on_chart(tab, ".ghost-boat") == on_chart(tab, ".boat")
   tab.type("Sail aim", "5")
   wait(3s)
-  expect on_chart(tab, ".ghost-boat")[1] < -0.3
+  expect on_chart(tab, ".ghost-boat").south < -0.3
   tab.reload()
   expect best_text(tab) == "best 1:15.1"
 }
 
 test "each split has its gap from the best at the start, and a faster one isn't overwritten" {
   set_time_limit(300s)
-  tab = open_against(json.encode(sailed([9700, 11_300, 51_500, 75_100])))
+  tab = open_against(saved([9700, 11_300, 51_500, 75_100]))
   tab.type("Rudder tempo", "150")
   wait(100ms)
 
   // A tab that's frozen doesn't hear of another's write.
-  faster = json.encode(sailed([0, 0, 0, 20_000]))
+  faster = saved([0, 0, 0, 20_000])
   tab.store(:local, best_key, faster, is_heard: false)
   notices = sail_home(tab)
   times = tab.texts(css("dialog td:nth-child(2)")).map(time => tenths_in(time))
@@ -111,8 +111,7 @@ test "each split has its gap from the best at the start, and a faster one isn't 
 
 test "of two tabs that both beat the best, only the faster sets a new one, which both then race" {
   set_time_limit(600s)
-  old_best = json.encode(sailed([9700, 26_300, 51_500, 75_100]))
-  (fast, slow) = (open_against(old_best), open_against(old_best))
+  (fast, slow) = (open_against(usual_best()), open_against(usual_best()))
   fast.type("Sail tempo", "70")
   for tab in [fast, slow] { tab.type("Rudder tempo", "150") }
   for _ in 0..70 {
@@ -125,7 +124,7 @@ test "of two tabs that both beat the best, only the faster sets a new one, which
   expect verdict_shown(fast) == "New best!" and best_text(slow) == "best {best}"
 
   // The old ghost goes a meter a second, due east.
-  expect on_chart(slow, ".ghost-boat")[0].is_near(F64(clock(slow)) / 10.0, 0.11)
+  expect on_chart(slow, ".ghost-boat").east.is_near(F64(clock(slow)) / 10.0, 0.11)
   _ = sail_home(slow)
   gap = (F64(751 - clock(slow)) / 10.0).to_fixed(1)
   expect rows(slow)[3] == "Home {clock_text(clock(slow))} 1:15.1 {gap} s ahead"
@@ -137,6 +136,6 @@ test "of two tabs that both beat the best, only the faster sets a new one, which
 
   wait(3s)
   for tab in [fast, slow] {
-    expect best_text(tab) == "best {best}" and on_chart(tab, ".ghost-boat")[1] < -0.3
+    expect best_text(tab) == "best {best}" and on_chart(tab, ".ghost-boat").south < -0.3
   }
 }

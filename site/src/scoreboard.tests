@@ -1,5 +1,5 @@
 import test_tabs { css, role, wait }
-import ./tabs { clock, open_bay, open_calm_bay }
+import ./helpers/tabs { clock, open_bay, open_calm_bay }
 
 with test_tabs
 

@@ -1,4 +1,4 @@
-import ./passages { logged, sailed }
+import ./helpers/made_up_voyages { logged, sailed }
 
 // The table's rows for a voyage with these times, against a best with those.
 fn rows(times: [Int], best: [Int]) -> List<Text> {

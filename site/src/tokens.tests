@@ -3,7 +3,7 @@ import test_tabs { BrowserTab, TestColor, css, wait }
 import ./heaps { Heap, heaps_of }
 import ./helm { Helm }
 import ./scene { Scene }
-import ./tabs { clock, ledger, on_chart, open_against, open_bay }
+import ./helpers/tabs { Charted, clock, ledger, on_chart, open_against, open_bay }
 import ./vector { direction }
 
 with test_tabs
@@ -144,7 +144,7 @@ fn sailed_briskly(shows_spin: Bool) -> BrowserTab {
   tab
 }
 
-fn readings(tab: BrowserTab) -> (List<F64>, Int, List<Int>) {
+fn readings(tab: BrowserTab) -> (Charted, Int, List<Int>) {
   (on_chart(tab, ".boat"), clock(tab), ledger(tab, "sail") + ledger(tab, "rudder"))
 }
 

@@ -1,4 +1,4 @@
-// What the page tests share.
+// Opening the page in a tab, and reading back what it shows.
 import test_tabs { BrowserTab, css, open_blank_tab, open_tab, role, wait }
 
 // In a window of 900 by 900, a meter is 60 pixels. The boat begins with its mast at 539, 389 and
@@ -42,7 +42,8 @@ pub fn tenths_in(time: Str) -> Int {
 
 pub fn clock(tab: BrowserTab) -> Int { tenths_in(tab.texts(role(:timer))[0]) }
 
-const best_key = "best-voyage"
+// This is spelled out apart from the page's own, since bests are already saved under it.
+pub const best_key = "best-voyage"
 
 // A small, calm bay, which is quick to paint, with this text as its saved best.
 pub fn open_against(saved: Str?) -> BrowserTab {
@@ -78,11 +79,15 @@ pub fn sail_home(tab: BrowserTab) -> List<Text> {
   sail_until(tab, () => tab.is_visible("Keep drifting"))
 }
 
-// The chart's figures for a dinghy: meters east, meters south, and its heading in degrees.
-pub fn on_chart(tab: BrowserTab, selector: Str) -> List<F64> {
+// In meters from the middle of the bay, and in degrees.
+pub data Charted { east: F64, south: F64, heading: F64 }
+
+pub fn on_chart(tab: BrowserTab, selector: Str) -> Charted {
   transform = tab.attribute(css(selector), "transform") else panic("it isn't placed")
   figures = transform.replace("translate(", "").replace("rotate(", "").replace(")", "")
-  figures.words().list().map(figure => figure.to_float() else panic("not a number"))
+  numbers = figures.words().list().map(figure => figure.to_float() else panic("not a number"))
+  [east, south, heading] = numbers else panic("there should be three figures")
+  Charted { east, south, heading }
 }
 
 pub fn has_ghost(tab: BrowserTab) -> Bool { tab.count(css(".ghost-boat")) == 1 }
