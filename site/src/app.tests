@@ -1,7 +1,6 @@
 import test_tabs { css, open_blank_tab, wait }
-import ./helpers/tabs {
-  clock, is_stirred, ledger, open_bay, open_calm_bay, steer_by_errand, tenths_in,
-}
+import ./helpers/errand { is_home, steer_until }
+import ./helpers/tabs { clock, is_stirred, ledger, open_bay, open_calm_bay, tenths_in }
 
 with test_tabs
 
@@ -101,21 +100,14 @@ test "someone who steers by the page's directions fetches everything and gets ho
   tab = open_bay()
   tab.resize(400, 500)
   tab.type("Rudder tempo", "100")
-  var seconds = 0, errands = Set<Text>()
-  while not tab.is_visible("Keep drifting") and seconds < 150 {
-    errand = tab.texts(css(".errand"))[0]
-    errands.add("{errand.cut(',').0} {tab.count(css(".chart circle"))}")
-    steer_by_errand(tab)
-    wait(1s)
-    seconds += 1
-  }
-
-  expect errands == Set.of([
-    "Fetch your hat 3",
-    "Fetch the bottle 2",
-    "Fetch the rubber duck 1",
-    "Head home to the jetty 0",
-  ])
+  seen = steer_until([tab], () => is_home(tab))
+  expect seen.errands == [
+    ("Fetch your hat", 3),
+    ("Fetch the bottle", 2),
+    ("Fetch the rubber duck", 1),
+    ("Head home to the jetty", 0),
+  ]
+  seconds = seen.time.ms() / 1000
   [time, distance, pops] = tab.texts(css("dialog dd")) else panic("there should be three figures")
   expect (tenths_in(time) / 10 - seconds).abs() <= 1
 
@@ -127,7 +119,7 @@ test "someone who steers by the page's directions fetches everything and gets ho
   tab.click("Keep drifting")
   wait(1s)
   expect tab.texts(css(".errand")) == ["You're home, and the bay is yours to stir."]
-  expect not tab.is_visible("Keep drifting") and clock(tab) == tenths_in(time)
+  expect not is_home(tab) and clock(tab) == tenths_in(time)
   tab.click("Start over")
   expect tab.count(css(".chart circle")) == 3
 }

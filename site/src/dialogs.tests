@@ -1,7 +1,8 @@
 // Closing the homecoming and the help, and forgetting the best from there.
 import test_tabs { BrowserTab, css, wait }
+import ./helpers/errand { sail_home, sail_until }
 import ./helpers/made_up_voyages { usual_best }
-import ./helpers/tabs { best_text, clock, has_ghost, on_chart, open_against, sail_home, sail_until }
+import ./helpers/tabs { best_text, clock, has_ghost, on_chart, open_against }
 
 with test_tabs
 

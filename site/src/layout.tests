@@ -1,8 +1,9 @@
 // Where the controls fall, in windows of different sizes.
 import test_tabs { BoundingBox, BrowserTab, becomes_true, css, role, wait }
 import ./camera { Camera }
+import ./helpers/errand { steer_until }
 import ./helpers/made_up_voyages { saved }
-import ./helpers/tabs { best_key, open_bay, steer_by_errand }
+import ./helpers/tabs { best_key, open_bay }
 import ./vector { Vector }
 
 with test_tabs
@@ -176,12 +177,7 @@ test "in any window, the longest notice is clear of the boat, the errand and eve
   tab.store(:local, best_key, saved([590_000, 591_000, 592_000, 593_000]))
   for label in ["Start over", "Keep flapping"] { tab.click(label) }
   tab.type("Rudder tempo", "100")
-  for _ in 0..60 {
-    if tab.count(css(".toast", showing: "bottle")) == 1 { break }
-    steer_by_errand(tab)
-    wait(1s)
-  }
-
+  _ = steer_until([tab], () => tab.count(css(".toast", showing: "bottle")) == 1, within: 60s)
   tab.click("Pause")
   wait(500ms)
   expect tab.has_text(css(".toast", showing: "bottle"), "s ahead")

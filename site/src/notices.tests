@@ -1,25 +1,11 @@
 // The notice that something has been fetched.
 import test_tabs { BrowserTab, css, wait }
+import ./helpers/errand { fetch_next, sail_home }
 import ./helpers/made_up_voyages { saved }
-import ./helpers/tabs { open_against, sail_home, steer_by_errand }
+import ./helpers/tabs { open_against }
 import ./voyage { Thing }
 
 with test_tabs
-
-fn aboard(tab: BrowserTab) -> Int { 3 - tab.count(css(".chart circle")) }
-
-// Sails on at the fastest tempos, and stops within a quarter second of the next fetch.
-fn fetch_next(tab: BrowserTab) {
-  count = aboard(tab)
-  for part in ["Sail", "Rudder"] { tab.type("{part} tempo", "150") }
-  for quarter in 0..200 {
-    if quarter % 4 == 0 { steer_by_errand(tab) }
-    wait(250ms)
-    if aboard(tab) > count { return }
-  }
-
-  panic("nothing was fetched")
-}
 
 test "with the mouse resting on the title, each notice takes the place of the last" {
   set_time_limit(300s)

@@ -1,9 +1,8 @@
 // Whole voyages on the page, against bests that are put in its storage.
 import test_tabs { BrowserTab, css, open_blank_tab, wait }
+import ./helpers/errand { is_home, sail_home, steer_until }
 import ./helpers/made_up_voyages { saved, usual_best }
-import ./helpers/tabs {
-  best_text, clock, has_ghost, on_chart, open_against, sail_home, steer_by_errand, tenths_in,
-}
+import ./helpers/tabs { best_text, clock, has_ghost, on_chart, open_against, tenths_in }
 import ./voyage { Thing }
 import ./wording { clock_text }
 
@@ -114,12 +113,7 @@ test "of two tabs that both beat the best, only the faster sets a new one, which
   (fast, slow) = (open_against(usual_best()), open_against(usual_best()))
   fast.type("Sail tempo", "70")
   for tab in [fast, slow] { tab.type("Rudder tempo", "150") }
-  for _ in 0..70 {
-    if fast.is_visible("Keep drifting") { break }
-    for tab in [fast, slow] { steer_by_errand(tab) }
-    wait(1s)
-  }
-
+  _ = steer_until([fast, slow], () => is_home(fast))
   best = clock_text(clock(fast))
   expect verdict_shown(fast) == "New best!" and best_text(slow) == "best {best}"
 

@@ -27,13 +27,6 @@ pub fn is_stirred(tab: BrowserTab, part: Str) -> Bool {
   ledger(tab, part).any(spin => spin.abs() > 15)
 }
 
-// Aims the rudder the way that the page says to go.
-pub fn steer_by_errand(tab: BrowserTab) {
-  errand = tab.texts(css(".errand"))[0]
-  aim = if errand.contains("ahead") { 0 } else if errand.contains("port") { -25 } else { 25 }
-  tab.type("Rudder aim", "{aim}")
-}
-
 // Reads a time such as 1:15.1.
 pub fn tenths_in(time: Str) -> Int {
   (minutes, some(seconds)) = time.replace(".", "").cut(':') else panic("not a time")
@@ -58,26 +51,6 @@ pub fn open_against(saved: Str?) -> BrowserTab {
 }
 
 pub fn best_text(tab: BrowserTab) -> Text? { tab.texts(css(".best")).first() }
-
-// Steers by the errand at the rudder's fastest tempo, and gives the notices that it saw.
-pub fn sail_until(tab: BrowserTab, is_done: fn() -> Bool) -> List<Text> {
-  tab.type("Rudder tempo", "150")
-  var notices = List<Text>()
-  for _ in 0..70 {
-    if is_done() { return notices }
-    steer_by_errand(tab)
-    wait(1s)
-    for notice in tab.texts(css(".toast")).map(text => text.replace(" ×", "")) {
-      if not notices.has(notice) { notices.push(notice) }
-    }
-  }
-
-  panic("the voyage took too long")
-}
-
-pub fn sail_home(tab: BrowserTab) -> List<Text> {
-  sail_until(tab, () => tab.is_visible("Keep drifting"))
-}
 
 // In meters from the middle of the bay, and in degrees.
 pub data Charted { east: F64, south: F64, heading: F64 }
