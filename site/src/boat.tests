@@ -1,24 +1,4 @@
-import math { tau }
-
-// A steady stroke to each side of an aim, in degrees.
-data Stroke { aim: F64 = 0.0, sweep: F64 = 0.0 }
-
-const still = Stroke {}
-const flapping = Stroke { sweep: 30.0 }
-
-fn Stroke.angle(self, cycles: F64) -> F64 { (@aim + @sweep * (tau * cycles).sin()).to_radians() }
-
-// The boat starts at the origin, facing along x, and is rocked for ten seconds.
-fn rocked(sail: Stroke, rudder: Stroke, steps: Int = 1000) -> Boat {
-  var boat = Boat(Hull {})
-  seconds = 10.0 / F64(steps)
-  for step in 0..steps {
-    time = F64(step) * seconds
-    boat.step(sail.angle(0.4 * time), rudder.angle(0.7 * time), seconds)
-  }
-
-  boat
-}
+import ./helpers/swings { Swing, flapping, rocked, still, waggling }
 
 test "there's no wind, so a boat that's left alone stays put" {
   boat = rocked(still, still)
@@ -33,21 +13,22 @@ test "flapping the sail astern drives the boat ahead, and each stroke pops it" {
 }
 
 test "flapping the sail over the bow drives the boat backward" {
-  expect rocked(Stroke { ..flapping, aim: 180.0 }, still).hull.position.x < -1.0
+  expect rocked(Swing { ..flapping, aim: 180 }, still).hull.position.x < -1.0
 }
 
 test "waggling the rudder sculls the boat ahead" {
-  expect rocked(still, flapping).hull.position.x > 2.0
+  expect rocked(still, waggling).hull.position.x > 2.0
 }
 
 test "waggling the rudder on one side turns the bow to that side" {
-  side = each(1.0, -1.0)
-  expect rocked(still, Stroke { ..flapping, aim: 40.0 * side }).hull.heading * side > 0.8
+  side = each(1, -1)
+  expect rocked(still, Swing { ..waggling, aim: 40 * side }).hull.heading * F64(side) > 0.8
 }
 
 test "a faster screen takes the boat about as far" {
-  usual = rocked(flapping, flapping).hull.position.length()
-  expect (rocked(flapping, flapping, steps: 2400).hull.position.length() / usual).is_near(1.0, 0.15)
+  usual = rocked(flapping, waggling).hull.position.length()
+  faster = rocked(flapping, waggling, steps_a_second: 240).hull.position.length()
+  expect (faster / usual).is_near(1.0, 0.15)
 }
 
 test "no thrashing tears the sail or flings the boat" (pulls: [(i8, i8, u8); 8]) {
@@ -62,7 +43,7 @@ test "no thrashing tears the sail or flings the boat" (pulls: [(i8, i8, u8); 8])
 }
 
 test "the bay goes calm again once the sailor stops" {
-  var boat = rocked(flapping, flapping)
+  var boat = rocked(flapping, waggling)
   for _ in 0..9000 { boat.step(0.0, 0.0, longest_step) }
   expect boat.hull.velocity.length() < 0.02
   expect boat.air.wake.ledger().clockwise < 10 and boat.water.wake.ledger().clockwise < 10
