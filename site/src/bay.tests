@@ -1,4 +1,5 @@
 import ./boat { Boat }
+import ./helpers/ranges { Aim }
 import ./helpers/swings { Swing, rock, still }
 import ./hull { Hull }
 
@@ -75,13 +76,13 @@ test "a boat that's driven along a slanting shore while it turns stays afloat" {
 // The jetty is at 180°, and the boat can't start on top of it.
 type Bearing = Int where -165 <= it <= 165
 type Degrees = Int where -180 <= it <= 180
-type Tempo = Int where 60 <= it <= 150
+type QuickTempo = Int where 60 <= it <= 150
 
 test "however it's worked near the shore or the jetty, the whole hull stays afloat" (
   bearing: Bearing,
   heading: Degrees,
-  aims: [Degrees; 2],
-  tempos: [Tempo; 2],
+  aims: [Aim; 2],
+  tempos: [QuickTempo; 2],
 ) {
   set_time_limit(300s)
   sail = Swing { aim: aims[0], sweep: each(30, 90), tempo: tempos[0] }

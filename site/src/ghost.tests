@@ -9,6 +9,7 @@ import ./pose { Pose }
 import ./scene { Scene }
 import ./spar { Part, Spar }
 import ./helpers/tabs { clock, has_ghost, ledger, on_chart, open_against }
+import ./helpers/trials { new_scene }
 import ./vector { Vector }
 
 with test_tabs
@@ -74,7 +75,7 @@ fn glow_at(pose: Pose, points: [Vector]) -> List<Int> {
   tab = open_against(moored(pose))
   tab.click("Pause")
   tab.resize(900, 900)
-  camera = Scene(Vector(900.0, 900.0)).camera
+  camera = new_scene().camera
   pixels = points.map(point => camera.to_screen(pose.position + point.turned(pose.heading)))
   wait(100ms)
   shown = pixels.map(pixel => brightness(tab.color_at(css("#bay"), pixel.x, pixel.y)))

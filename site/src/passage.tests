@@ -1,5 +1,6 @@
 import ./helm { Helm }
 import ./helpers/made_up_voyages { logged, sailed }
+import ./helpers/ranges { Aim, FrameMicroseconds }
 import ./scene { Scene }
 import ./spar { Part }
 import ./vector { Vector, wrap_angle }
@@ -50,7 +51,7 @@ fn degrees_between(a: F64, b: F64) -> F64 { wrap_angle(a - b).abs().to_degrees()
 // Sails for a while, and expects the saved ghost to match the boat as it was after every frame.
 // It gives the ghost, which is home where the sailing stopped.
 fn expect_faithful_ghost(
-  frames: [Frame],
+  frames: [FrameMicroseconds],
   seconds: Int,
   work: fn(edit Helm, Microseconds),
 ) -> Passage {
@@ -98,20 +99,18 @@ test "the ghost follows fast waggling, and its sail stays over the bow while it 
   expect booms.any(boom => boom > 0.0) and booms.any(boom => boom < 0.0)
 }
 
-// The page counts no frame as longer than 50 ms, but one may take no time at all.
-type Frame = Int where 0 <= it <= 50_000
+// One frame in each round takes some time, so that the sailing ends.
 type LastFrame = Int where 4000 <= it <= 50_000
-type Stroke = Int where 30_000 <= it <= 1_500_000
-type Aim = Int where -180 <= it <= 180
+type StrokeMicroseconds = Int where 30_000 <= it <= 1_500_000
 
 test "however the frames fall and the keys are thrashed, the ghost is within 10 cm and 10°" (
-  frames: [Frame; 3],
+  frames: [FrameMicroseconds; 3],
   last: LastFrame,
-  stroke: Stroke,
+  stroke: StrokeMicroseconds,
   aim: Aim,
 ) {
   set_time_limit(300s)
-  _ = expect_faithful_ghost(frames[..] + [Frame(last)], 5, (edit helm, time) => {
+  _ = expect_faithful_ghost(frames[..] + [FrameMicroseconds(last)], 5, (edit helm, time) => {
     helm.rhythm(:sail).aim = aim
     helm.release_all()
     codes = if time / stroke % 2 == 0 { ["KeyA", "ArrowLeft"] } else { ["KeyD", "ArrowRight"] }

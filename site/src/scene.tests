@@ -1,11 +1,23 @@
-import math { pi, tau }
+import math { tau }
 import ./flow { Vortex }
-import ./spar { Part, Spar }
+import ./helpers/hands { Hand, held_at }
+import ./helpers/ranges { Aim, FrameMicroseconds, FrameRate, Tempo }
+import ./helpers/swings { Swing }
+import ./helpers/trials { Frame, Trial, even_frames, new_scene, uneven_frames }
+import ./spar { Part }
 import ./speck { Speck }
 import ./vector { wrap_angle }
 
+// Trials need these two, and only this file may reach what's private in a scene. They leave out the
+// mist and the pollen, which take most of a frame's time.
+pub fn move_only_boat(edit scene: Scene, edit helm: Helm, seconds: F64) {
+  scene.move_boat(edit helm, seconds)
+}
+
+pub fn replace_boat(edit scene: Scene, take boat: Boat) { scene.boat = boat }
+
 fn after(seconds: Int, take helm: Helm) -> Scene {
-  var scene = Scene(Vector(900.0, 900.0))
+  var scene = new_scene()
   for _ in 0..seconds * 20 { _ = scene.advance(edit helm, 0.05) }
   scene
 }
@@ -20,7 +32,7 @@ test "a speck goes once around an eddy, and comes back to where it began" {
 
 test "mist moves with the air, and pollen with the water" {
   is_sail = each(true, false)
-  var helm = Helm(false), scene = Scene(Vector(900.0, 900.0))
+  var helm = Helm(false), scene = new_scene()
   _ = helm.press_key(if is_sail { "KeyA" } else { "ArrowLeft" })
   for _ in 0..5 { _ = scene.advance(edit helm, 0.05) }
   pollen_speed = scene.pollen.grains.map(grain => grain.speck.velocity.length()).max() else 0.0
@@ -38,62 +50,11 @@ test "the mist doesn't pile up, and the pollen keeps up with the boat" {
   expect scene.pollen.grains.count(grain => scene.camera.sees(grain.speck.position, 0.0)) > 2000
 }
 
-// The ways to swing a part evenly about its aim. A stroke goes from one side to the other.
-// A drag eases in and out. A fling crosses at a steady speed, and waits out the rest of its stroke.
-type Hand =
-  | switch(tempo: Int)
-  | keys(stroke_seconds: F64)
-  | drag(tempo: Int, degrees: Int)
-  | fling(tempo: Int, degrees: Int, crossing_seconds: F64)
-
-fn Hand.work(self, part: Part, edit helm: Helm, scene: Scene, time: F64) {
-  match self {
-    :switch(tempo) => {
-      helm.rhythm(part).tempo = tempo
-      helm.rhythm(part).is_rocking = true
-    }
-    :keys(stroke_seconds) => {
-      codes = if part == :sail { ["KeyA", "KeyD"] } else { ["ArrowLeft", "ArrowRight"] }
-      helm.release_all()
-      _ = helm.press_key(codes[(time / stroke_seconds).floor().to_int_clamped() % 2])
-    }
-    :drag(tempo, degrees) => {
-      point_at(edit helm, scene, part, F64(degrees) * (pi * time * F64(tempo) / 60.0).sin())
-    }
-    :fling(tempo, degrees, crossing_seconds) => {
-      stroke_seconds = 60.0 / F64(tempo)
-      zigzag = (pi * time / stroke_seconds).sin().asin() * 2.0 / pi
-      haste = max(stroke_seconds / crossing_seconds, 1.0)
-      point_at(edit helm, scene, part, F64(degrees) * (zigzag * haste).clamp(-1.0, 1.0))
-    }
-  }
-}
-
-fn point_at(edit helm: Helm, scene: Scene, part: Part, degrees: F64) {
-  spar = Spar { part, angle: degrees.to_radians() }
-  pixel = scene.camera.to_screen(scene.boat.hull.to_world(spar.point(0.8)))
-  if not helm.is_gripped(part) { helm.grip(Int(part), pixel, scene.boat, scene.camera) }
-  helm.drag(Int(part), pixel)
-}
-
-// The meters that the boat gains in 15 seconds along the way that its bow points, less any lost.
-fn gain(edit scene: Scene, hands: [(Part, Hand)], frame_rate: Int, sail_aim: Int = 0) -> F64 {
-  var helm = Helm(false), meters = 0.0
-  helm.rhythm(:sail).aim = sail_aim
-  seconds = 1.0 / F64(frame_rate)
-  for frame in 0..15 * frame_rate {
-    for (part, hand) in hands { hand.work(part, edit helm, scene, F64(frame) * seconds) }
-    before = scene.boat.hull
-    scene.move_boat(edit helm, seconds)
-    meters += before.to_boat(scene.boat.hull.position).x
-  }
-
-  meters
-}
-
+// The meters that the boat gains in 15 seconds.
 fn gain_from_rest(hands: [(Part, Hand)], frame_rate: Int, sail_aim: Int = 0) -> F64 {
-  var scene = Scene(Vector(900.0, 900.0))
-  gain(edit scene, hands, frame_rate, sail_aim: sail_aim)
+  var trial = Trial()
+  trial.helm.rhythm(:sail).aim = sail_aim
+  trial.sail(hands, even_frames(15, frame_rate)).meters
 }
 
 const frame_rates = [20, 30, 60, 75, 144, 165]
@@ -135,9 +96,9 @@ test "gentle flapping gains 4 m and the fastest waggling 14 m, to within a quart
 }
 
 test "at the fastest tempo, each of the sail's 37 strokes in 15 seconds still pops it" {
-  var scene = Scene(Vector(900.0, 900.0))
-  _ = gain(edit scene, [(:sail, :switch(150))], frame_rates[each(0..6)])
-  expect scene.boat.cloth.pops == 37
+  var trial = Trial()
+  _ = trial.sail([(:sail, :switch(150))], even_frames(15, frame_rates[each(0..6)]))
+  expect trial.scene.boat.cloth.pops == 37
 }
 
 test "flinging the sail 100° to each side at 50 a minute, and holding it there, gains 2 m" {
@@ -146,17 +107,16 @@ test "flinging the sail 100° to each side at 50 a minute, and holding it there,
 
 // The boom's angles in degrees, as a pointer leaves the first of these and goes by way of the rest.
 fn boom_after(path: [Int]) -> List<F64> {
-  var scene = Scene(Vector(900.0, 900.0)), helm = Helm(false), angles = List<F64>()
+  var trial = Trial(), angles = List<F64>()
   for leg, degrees in path {
     // The boom has time to catch up with the first and the last.
-    for _ in 0..if leg == 0 or leg == path.size - 1 { 80 } else { 1 } {
-      point_at(edit helm, scene, :sail, F64(degrees))
-      scene.move_boat(edit helm, 0.05)
-      if leg > 0 { angles.push(scene.boat.boom.angle.to_degrees()) }
-    }
+    is_end = leg == 0 or leg == path.size - 1
+    frames = if is_end { even_frames(4, 20) } else { [Frame { time: 0.0, seconds: 0.05 }] }
+    outcome = trial.sail([(:sail, held_at(degrees))], frames)
+    if leg > 0 { angles.extend(outcome.boom_angles) }
   }
 
-  angles
+  angles.map(angle => angle.to_degrees())
 }
 
 test "the boom goes around the mast the way that the pointer went, even if that's the long way" {
@@ -174,11 +134,6 @@ test "a pointer that's whirled around the mast doesn't leave the boom spinning" 
   expect angles[angles.size - 20..].all(angle => angle.is_near(F64(side * 90), 3.0))
 }
 
-type FrameRate = Int where 20 <= it <= 165
-
-// In strokes a minute. A hand can go well beyond the slider.
-type Tempo = Int where 10 <= it <= 400
-
 // In degrees to each side, from half of the switch's sweep out to the beam.
 type Sweep = Int where 15 <= it <= 90
 
@@ -188,7 +143,7 @@ fn Control.hand(self, tempo: Tempo, sweep: Sweep) -> Hand {
   match self {
     :switch => :switch(tempo)
     :keys => :keys(60.0 / F64(tempo))
-    :drag => :drag(tempo, sweep)
+    :drag => :drag(Swing { sweep, tempo })
   }
 }
 
@@ -222,7 +177,7 @@ test "from 35 strokes a minute up, a drag of 25° or more gains 2 m, whether it'
   frame_rate: FrameRate,
 ) {
   set_time_limit(300s)
-  hand = each(Hand.drag(tempo, sweep), Hand.fling(tempo, -sweep, F64(crossing) / 100.0))
+  hand = each(Hand.drag(Swing { sweep, tempo }), Hand.fling(tempo, -sweep, F64(crossing) / 100.0))
   expect gain_from_rest([(:sail, hand)], frame_rate) >= 2.0
 }
 
@@ -251,9 +206,9 @@ test "a boat that has been backing goes ahead again when either part swings abou
   set_time_limit(300s)
   (part, tempo) = (each(Part.sail, Part.rudder), each(70, 110, 150))
   frame_rate = each(20, 144)
-  var scene = Scene(Vector(900.0, 900.0))
-  scene.boat = Boat(Hull { velocity: Vector(-each(0.3, 0.7), 0.0) })
-  expect gain(edit scene, [(part, :switch(tempo))], frame_rate) >= 2.0
+  var trial = Trial()
+  replace_boat(edit trial.scene, Boat(Hull { velocity: Vector(-each(0.3, 0.7), 0.0) }))
+  expect trial.sail([(part, :switch(tempo))], even_frames(15, frame_rate)).meters >= 2.0
 }
 
 test "a wide fling of the rudder goes ahead too" {
@@ -265,26 +220,20 @@ test "a wide fling of the rudder goes ahead too" {
 // 15 seconds. The hand may skip the start of its rhythm, so that it begins on the other side.
 data Change { from: Int, to: Int, hand: Hand, skipped_seconds: F64 = 0.0 }
 
-// The stray is the most degrees that the boom is from its new aim, from three seconds on.
-data Outcome { stray: F64 = 0.0, meters: F64 = 0.0 }
+// Expects the boom to be within 60° of its new aim from three seconds on, and gives the meters that
+// the boat gained.
+fn Change.expect_about_aim(self, frame_rate: Int) -> F64 {
+  var trial = Trial()
+  trial.helm.rhythm(:sail).aim = @from
+  _ = trial.sail([], even_frames(4, frame_rate))
 
-fn Change.outcome(self, frame_rate: Int) -> Outcome {
-  var scene = Scene(Vector(900.0, 900.0)), helm = Helm(false), outcome = Outcome {}
-  seconds = 1.0 / F64(frame_rate)
-  helm.rhythm(:sail).aim = @from
-  for _ in 0..4 * frame_rate { scene.move_boat(edit helm, seconds) }
-
-  helm.rhythm(:sail).aim = @to
-  for frame in 0..15 * frame_rate {
-    @hand.work(:sail, edit helm, scene, @skipped_seconds + F64(frame) * seconds)
-    before = scene.boat.hull
-    scene.move_boat(edit helm, seconds)
-    outcome.meters += before.to_boat(scene.boat.hull.position).x
-    offset = wrap_angle(scene.boat.boom.angle - F64(@to).to_radians()).abs().to_degrees()
-    if frame + 1 >= 3 * frame_rate { outcome.stray = max(outcome.stray, offset) }
+  trial.helm.rhythm(:sail).aim = @to
+  outcome = trial.sail([(:sail, @hand)], even_frames(15, frame_rate, start: @skipped_seconds))
+  for angle in outcome.boom_angles[3 * frame_rate - 1..] {
+    expect wrap_angle(angle - F64(@to).to_radians()).abs().to_degrees() <= 60.0
   }
 
-  outcome
+  outcome.meters
 }
 
 test "keys that begin with the sail near the bow bring it astern, and take the boat ahead" {
@@ -292,8 +241,7 @@ test "keys that begin with the sail near the bow bring it astern, and take the b
   (from, stroke_seconds) = each((150, 0.5), (-150, 0.5), (180, 0.15), (180, 0.2), (180, 0.3))
   skipped_seconds = each(0.0, stroke_seconds)
   change = Change { from, to: 0, hand: :keys(stroke_seconds), skipped_seconds }
-  outcome = change.outcome(each(20, 60, 144))
-  expect outcome.stray <= 60.0 and outcome.meters >= 2.0
+  expect change.expect_about_aim(each(20, 60, 144)) >= 2.0
 }
 
 test "keys that begin with the sail astern take it to an aim over the bow, and back the boat" {
@@ -305,12 +253,8 @@ test "keys that begin with the sail astern take it to an aim over the bow, and b
     skipped_seconds: each(0.0, 0.3),
   }
 
-  outcome = change.outcome(each(20, 60, 144))
-  expect outcome.stray <= 60.0 and outcome.meters <= -2.0
+  expect change.expect_about_aim(each(20, 60, 144)) <= -2.0
 }
-
-// In degrees to starboard of astern.
-type Aim = Int where -180 <= it <= 180
 
 test "wherever the sail starts, the keys and the switch have it about its aim in three seconds" (
   aim: Aim,
@@ -326,28 +270,15 @@ test "wherever the sail starts, the keys and the switch have it about its aim in
   stroke_seconds = 60.0 / F64(tempo)
   hand = each(Hand.keys(stroke_seconds), Hand.switch(tempo))
   skipped_seconds = if starts_with_d { stroke_seconds } else { 0.0 }
-  expect Change { from, to: aim, hand, skipped_seconds }.outcome(frame_rate).stray <= 60.0
+  _ = Change { from, to: aim, hand, skipped_seconds }.expect_about_aim(frame_rate)
 }
-
-// The page counts no frame as longer than 50 ms, but one may take no time at all.
-type FrameMicroseconds = Int where 0 <= it <= 50_000
 
 // The sail's switch is on, and the frames take these times in turn, and then 40 ms.
 fn expect_steady_gain(frames: [FrameMicroseconds], tempo: Int) {
-  var scene = Scene(Vector(900.0, 900.0)), helm = Helm(false), time = 0.0, meters = 0.0
-  while time < 15.0 {
-    for microseconds in frames[..] + [40_000] {
-      seconds = F64(microseconds) / 1_000_000.0
-      Hand.switch(tempo).work(:sail, edit helm, scene, time)
-      before = scene.boat.hull
-      scene.move_boat(edit helm, seconds)
-      expect scene.boat.hull.velocity.length() < 3.0
-      meters += before.to_boat(scene.boat.hull.position).x
-      time += seconds
-    }
-  }
-
-  expect meters >= 2.0
+  var trial = Trial()
+  outcome = trial.sail([(:sail, :switch(tempo))], uneven_frames(15, frames[..] + [40_000]))
+  for speed in outcome.speeds { expect speed < 3.0 }
+  expect outcome.meters >= 2.0
 }
 
 test "a stuttering screen still takes the boat 2 m ahead, and doesn't fling it" (
@@ -363,29 +294,23 @@ test "a very short frame after a long one, which once flung the boat, leaves it 
 }
 
 // The boat lies idle for a while, after this part has been rocked.
-fn rested(part: Part, tempo: Int, rocking_seconds: Int, idle_seconds: Int) -> Scene {
-  var scene = Scene(Vector(900.0, 900.0)), helm = Helm(false)
-  Hand.switch(tempo).work(part, edit helm, scene, 0.0)
-  for _ in 0..rocking_seconds * 20 { scene.move_boat(edit helm, 0.05) }
-  helm.rhythm(part).is_rocking = false
-  for _ in 0..idle_seconds * 20 { scene.move_boat(edit helm, 0.05) }
-  scene
+fn rested(part: Part, tempo: Int, rocking_seconds: Int, idle_seconds: Int) -> Trial {
+  var trial = Trial()
+  _ = trial.sail([(part, :switch(tempo))], even_frames(rocking_seconds, 20))
+  trial.helm.rhythm(part).is_rocking = false
+  _ = trial.sail([], even_frames(idle_seconds, 20))
+  trial
 }
 
 // The spin that a second's stroke leaves in eddies that are tight enough to be seen as whirls.
-fn whirls_of_stroke(take scene: Scene, part: Part, degrees: F64) -> Int {
-  var helm = Helm(false)
-  for _ in 0..20 {
-    point_at(edit helm, scene, part, degrees)
-    scene.move_boat(edit helm, 0.05)
-  }
-
-  scene.boat.foil(part).wake.eddies.filter(eddy => eddy.core < 1.0).sum(eddy => eddy.spin.abs())
+fn whirls_of_stroke(take trial: Trial, part: Part, degrees: Int) -> Int {
+  _ = trial.sail([(part, held_at(degrees))], even_frames(1, 20))
+  eddies = trial.scene.boat.foil(part).wake.eddies
+  eddies.filter(eddy => eddy.core < 1.0).sum(eddy => eddy.spin.abs())
 }
 
 test "after a minute's rest, a stroke of the sail still leaves whirls" {
-  scene = rested(:sail, 60, 2, 60)
-  expect whirls_of_stroke(scene, :sail, each(50.0, -50.0)) > 50
+  expect whirls_of_stroke(rested(:sail, 60, 2, 60), :sail, each(50, -50)) > 50
 }
 
 type RockingSeconds = Int where 1 <= it <= 5
@@ -399,9 +324,9 @@ test "whatever came before a rest, the next stroke leaves whirls much as it does
 ) {
   set_time_limit(300s)
   part = each(Part.sail, Part.rudder)
-  scene = rested(part, tempo, rocking_seconds, idle_seconds)
-  for degrees in [50.0, -50.0] {
-    usual = whirls_of_stroke(Scene(Vector(900.0, 900.0)), part, degrees)
-    expect 3 * whirls_of_stroke(scene, part, degrees) > usual
+  trial = rested(part, tempo, rocking_seconds, idle_seconds)
+  for degrees in [50, -50] {
+    usual = whirls_of_stroke(Trial(), part, degrees)
+    expect 3 * whirls_of_stroke(trial, part, degrees) > usual
   }
 }

@@ -4,6 +4,7 @@ import ./heaps { Heap, heaps_of }
 import ./helm { Helm }
 import ./scene { Scene }
 import ./helpers/tabs { Charted, clock, ledger, on_chart, open_against, open_bay }
+import ./helpers/trials { new_scene }
 import ./vector { direction }
 
 with test_tabs
@@ -21,7 +22,7 @@ fn rocked(frames: Int) -> (BrowserTab, Scene) {
   wait(50ms * frames)
   tab.click("Pause")
 
-  var scene = Scene(Vector(900.0, 900.0)), helm = Helm(true)
+  var scene = new_scene(), helm = Helm(true)
   for _ in 0..frames { _ = scene.advance(edit helm, 0.05) }
   (tab, scene)
 }
