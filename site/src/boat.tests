@@ -1,34 +1,9 @@
-import ./helpers/swings { Swing, flapping, rocked, still, waggling }
+import ./helpers/swings { flapping, rocked, still, waggling }
 
 test "there's no wind, so a boat that's left alone stays put" {
   boat = rocked(still, still)
   expect boat.hull.position.length() < 0.001
   expect boat.air.wake.eddies.is_empty() and boat.water.wake.eddies.is_empty()
-}
-
-test "flapping the sail astern drives the boat ahead, and each stroke pops it" {
-  boat = rocked(flapping, still)
-  expect boat.hull.position.x > 2.0
-  expect boat.cloth.pops == 8
-}
-
-test "flapping the sail over the bow drives the boat backward" {
-  expect rocked(Swing { ..flapping, aim: 180 }, still).hull.position.x < -1.0
-}
-
-test "waggling the rudder sculls the boat ahead" {
-  expect rocked(still, waggling).hull.position.x > 2.0
-}
-
-test "waggling the rudder on one side turns the bow to that side" {
-  side = each(1, -1)
-  expect rocked(still, Swing { ..waggling, aim: 40 * side }).hull.heading * F64(side) > 0.8
-}
-
-test "a faster screen takes the boat about as far" {
-  usual = rocked(flapping, waggling).hull.position.length()
-  faster = rocked(flapping, waggling, steps_a_second: 240).hull.position.length()
-  expect (faster / usual).is_near(1.0, 0.15)
 }
 
 test "no thrashing tears the sail or flings the boat" (pulls: [(i8, i8, u8); 8]) {

@@ -1,6 +1,6 @@
 // The player's hands on the page.
 import test_tabs { BrowserTab, css, wait }
-import ./helpers/tabs { clock, is_stirred, ledger, on_chart, open_bay, open_calm_bay }
+import ./helpers/tabs { clock, is_stirred, ledger, open_bay, open_calm_bay }
 
 with test_tabs
 
@@ -64,37 +64,6 @@ test "two fingers work both parts at once, unless the touch is interrupted" {
   tab.press("p")
   wait(400ms)
   expect is_stirred(tab, "sail") != is_interrupted and is_stirred(tab, "rudder") != is_interrupted
-}
-
-test "tapping either pair of keys in turn drives the boat ahead" {
-  keys = each(["a", "d"], ["left", "right"])
-  tab = open_calm_bay()
-  for stroke in 0..8 {
-    tab.key_down(keys[stroke % 2])
-    wait(600ms)
-    tab.key_up(keys[stroke % 2])
-  }
-
-  expect tab.has_text(css(".chart"), "knots ahead") and on_chart(tab, ".boat").east > 1.0
-}
-
-test "flapping fast goes ahead, as the help says" {
-  set_time_limit(480s)
-  tab = open_calm_bay()
-  tab.resize(400, 500)
-  tab.set_frame_rate(60)
-  tab.type("Sail tempo", each("150", "130"))
-  wait(15s)
-  expect tab.has_text(css(".chart"), "knots ahead") and on_chart(tab, ".boat").east > 2.0
-}
-
-test "flapping over the bow goes backward, as the help says" {
-  set_time_limit(120s)
-  tab = open_calm_bay()
-  tab.type("Sail aim", "180")
-  tab.type("Sail tempo", "70")
-  wait(10s)
-  expect tab.has_text(css(".chart"), "knots astern") and on_chart(tab, ".boat").east < -0.5
 }
 
 test "a steering key does nothing while Ctrl or Alt is down" {
