@@ -1,4 +1,5 @@
 import ./hull { Hull }
+import ./spar { rudder_stop }
 
 // The boat is in the middle of the screen and faces right, so starboard is down.
 fn pulls(helm: Helm) -> List<F64> {
@@ -45,6 +46,32 @@ test "the latest key wins, until it's let go" {
   expect pulls(helm) == [-52.0, -52.0]
   helm.release_all()
   expect pulls(helm) == [0.0, 0.0]
+}
+
+test "a key pulls the rudder straight to its side, even from the stop that's furthest from its aim" {
+  side = each(1, -1)
+  (code, degrees) = each(("ArrowLeft", -52), ("ArrowRight", 52))
+  var boat = Boat(Hull {}), helm = Helm(false)
+  for _ in 0..200 { boat.step(0.0, -pi * F64(side), 0.01) }
+  expect boat.rudder.angle.is_near(-rudder_stop * F64(side), 0.001)
+  helm.rhythm(:rudder).aim = 40 * side
+  _ = helm.press_key(code)
+  expect helm.pull(:rudder, boat, Camera {}).to_degrees().round() == F64(40 * side + degrees)
+}
+
+test "a pointer outranks a key, a key outranks the switch, and a slack part drifts to its aim" {
+  var helm = Helm(false)
+  helm.rhythm(:sail).aim = 20
+  press_at(edit helm, 1, 0.0, 1.0)
+  _ = helm.press_key("KeyA")
+  helm.rhythm(:sail).is_rocking = true
+  expect pulls(helm)[0] == 45.0
+  helm.release(1)
+  expect pulls(helm)[0] == -32.0
+  helm.release_key("KeyA")
+  expect pulls(helm)[0] == 20.0
+  helm.rhythm(:sail).is_rocking = false
+  expect pulls(helm)[0] == 9.0
 }
 
 test "at 60 strokes a minute, a stroke from side to side of the aim takes a second" {
