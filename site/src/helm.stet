@@ -2,7 +2,7 @@
 import math { pi, tau }
 import ./boat { Boat }
 import ./camera { Camera }
-import ./spar { Part }
+import ./spar { Part, Spar }
 import ./vector { Vector, wrap_angle }
 
 // These are in radians to either side of the aim.
@@ -10,7 +10,7 @@ const key_sweep = 0.9
 const rocking_sweep = 0.55
 
 // A spar that's let go is pulled only this far at a time, so that it drifts back gently.
-const slack_pull = 0.16
+const longest_slack_pull = 0.16
 
 // The boom takes the short way to where it's pulled, so a pull has to be less than half a turn.
 const longest_pull = 3.0
@@ -26,6 +26,8 @@ table Key             | code: Str    | part: Part | side: F64 {
 // The aim is the angle that a spar rests at or rocks about, in degrees to starboard of astern. The
 // tempo is in strokes a minute, where there and back is two strokes.
 pub data Rhythm { is_rocking: Bool, tempo: Int, aim: Int = 0, strokes: F64 = 0.0 }
+
+fn Rhythm.aim_angle(self) -> F64 { F64(@aim).to_radians() }
 
 // The lead is how far the pointer has gone around the pivot beyond its spar, in radians. After a
 // quick, wide stroke that's more than half a turn.
@@ -112,25 +114,43 @@ pub fn Helm.keep_time(edit self, seconds: F64) {
   }
 }
 
-// The angle that a part is pulled toward. A pointer comes first, and then the latest key.
+// The angle that a part is pulled toward. The first of these four that applies has its way.
 pub fn Helm.pull(self, part: Part, boat: Boat, camera: Camera) -> F64 {
-  spar = boat.spar(part)
   rhythm = @rhythm(part)
-  aim = F64(rhythm.aim).to_radians()
   if @grips.first_where(held => held.part == part) is some(grip) {
-    match part {
-      // The boom goes around the mast the same way as the pointer did, even if that's the long way.
-      :sail => spar.angle + grip.lead_now(boat, camera).clamp(-longest_pull, longest_pull)
-      :rudder => grip.angle(boat, camera)
-    }
-  } else if @keys.last_where(held => held.part == part) is some(key) {
-    // From far off, the short ways to the two sides go opposite ways around the mast, and strokes
-    // would cancel out. So the boom heads for its aim until both sides are within one pull.
-    is_near_aim = wrap_angle(aim - spar.angle).abs() + key_sweep <= longest_pull
-    if is_near_aim { aim + key.side * key_sweep } else { aim }
+    pull_of_pointer(grip, boat, camera)
+  } else if @keys.last_where(held => held.part == part) is some(latest_key) {
+    pull_of_key(latest_key, boat.spar(part), rhythm.aim_angle())
   } else if rhythm.is_rocking {
-    aim + rocking_sweep * (pi * rhythm.strokes).sin()
+    pull_of_rhythm(rhythm)
   } else {
-    spar.angle + wrap_angle(aim - spar.angle).clamp(-slack_pull, slack_pull)
+    pull_of_slack(boat.spar(part), rhythm.aim_angle())
   }
+}
+
+// The boom goes around the mast the same way as the pointer did, even if that's the long way.
+fn pull_of_pointer(grip: Grip, boat: Boat, camera: Camera) -> F64 {
+  match grip.part {
+    :sail => boat.boom.angle + grip.lead_now(boat, camera).clamp(-longest_pull, longest_pull)
+    :rudder => grip.angle(boat, camera)
+  }
+}
+
+fn pull_of_key(key: Key, spar: Spar, aim: F64) -> F64 {
+  if is_far_off_boom(spar, aim) { aim } else { aim + key.side * key_sweep }
+}
+
+// From far off, the short ways to the two sides go opposite ways around the mast, and strokes would
+// cancel out. So the boom heads for its aim until both sides are within one pull. The rudder needs
+// no such rule, since its stops leave it only one way to go.
+fn is_far_off_boom(spar: Spar, aim: F64) -> Bool {
+  spar.part == :sail and wrap_angle(aim - spar.angle).abs() + key_sweep > longest_pull
+}
+
+fn pull_of_rhythm(rhythm: Rhythm) -> F64 {
+  rhythm.aim_angle() + rocking_sweep * (pi * rhythm.strokes).sin()
+}
+
+fn pull_of_slack(spar: Spar, aim: F64) -> F64 {
+  spar.angle + wrap_angle(aim - spar.angle).clamp(-longest_slack_pull, longest_slack_pull)
 }
