@@ -4,7 +4,7 @@ import ./commands
 import ./play
 import ./racing
 import ./splits { Splits }
-import ./wording { cheer, clock_text, verdict_text }
+import ./wording { clock_text, verdict_words }
 
 // It opens while the player may still be flapping, so a press outside it mustn't close it.
 pub view Homecoming() {
@@ -16,12 +16,13 @@ pub view Homecoming() {
       <div><dt>"Sail pops"</dt><dd>{play.scene.boat.cloth.pops}</dd></div>
     </dl>
     if racing.verdict is some(verdict) {
-      text = verdict_text(verdict, racing.race)
       <p class="verdict">
-        if text.strip_prefix(cheer) is some(rest) {
-          <strong>{cheer}</strong> {rest}
-        } else {
-          {text}
+        match verdict_words(verdict, racing.race) {
+          :cheer(words, warning) => {
+            <strong>{words}</strong>
+            if warning is some(text) { " {text}" }
+          }
+          :plain(words) => "{words}"
         }
       </p>
     }

@@ -43,20 +43,25 @@ pub fn notice_text(thing: Thing, gap: Int?) -> Text {
   if gap is some(tenths) { "{thing.remark}\n{gap_text(tenths)}" } else { thing.remark }
 }
 
-pub const cheer = "New best!"
+// What the homecoming says of a voyage. A cheer stands out, and any warning follows it.
+pub type VerdictWords = cheer(words: Text, warning: Text?) | plain(words: Text)
 
-pub fn verdict_text(verdict: Verdict, race: Race) -> Text {
+pub fn verdict_words(verdict: Verdict, race: Race) -> VerdictWords {
   match verdict {
-    :new_best if race.is_unsaved =>
-      "{cheer} It's not saved, so it lasts only until this page closes."
-    :new_best => cheer
-    :too_long => "A voyage of ten minutes or more doesn't count."
-    :no_faster => {
-      best = race.best?.time() else return "The best has been forgotten."
-      if race.rival()?.time() == best { return "The best is still {clock_text(best)}." }
-      "The best is now {clock_text(best)}, sailed in another tab."
-    }
+    :new_best => :cheer("New best!", unsaved_warning(race))
+    :too_long => :plain("A voyage of ten minutes or more doesn't count.")
+    :no_faster => :plain(standing_best_text(race))
   }
+}
+
+fn unsaved_warning(race: Race) -> Text? {
+  if race.is_unsaved { "It's not saved, so it lasts only until this page closes." } else { none }
+}
+
+fn standing_best_text(race: Race) -> Text {
+  best = race.best?.time() else return "The best has been forgotten."
+  if race.rival()?.time() == best { return "The best is still {clock_text(best)}." }
+  "The best is now {clock_text(best)}, sailed in another tab."
 }
 
 pub fn errand_text(voyage: Voyage) -> Text {

@@ -1,4 +1,4 @@
-import ./helpers/made_up_voyages { sailed }
+import ./helpers/made_up_voyages { logged, sailed }
 
 expect [3, 0, -12].map(signed) == ["+3", "0", "−12"]
 expect [0, 25, -25, -180].map(aim_text) == ["astern", "25° starboard", "25° port", "over the bow"]
@@ -15,12 +15,21 @@ expect notice_text(:duck, -1200) == "The duck was becalmed too.\n120.0 s behind"
 
 test "the homecoming says what became of the voyage, and of the best" {
   var race = Race()
-  expect verdict_text(:too_long, race) == "A voyage of ten minutes or more doesn't count."
+  expect verdict_words(:too_long, race) == :plain("A voyage of ten minutes or more doesn't count.")
   race.catch_up(sailed([1, 2, 3, 75_100]))
   race.set_off()
-  expect verdict_text(:no_faster, race) == "The best is still 1:15.1."
+  expect verdict_words(:no_faster, race) == :plain("The best is still 1:15.1.")
   race.catch_up(sailed([1, 2, 3, 50_000]))
-  expect verdict_text(:no_faster, race) == "The best is now 0:50.0, sailed in another tab."
+  expect verdict_words(:no_faster, race) == :plain("The best is now 0:50.0, sailed in another tab.")
   race.catch_up(none)
-  expect verdict_text(:no_faster, race) == "The best has been forgotten."
+  expect verdict_words(:no_faster, race) == :plain("The best has been forgotten.")
+}
+
+test "a new best is cheered, with a warning until it's saved" {
+  var race = Race()
+  verdict = race.finish(logged([1, 2, 3, 75_100]))
+  expect verdict_words(verdict, race)
+    == :cheer("New best!", "It's not saved, so it lasts only until this page closes.")
+  race.note_saved()
+  expect verdict_words(verdict, race) == :cheer("New best!", none)
 }
