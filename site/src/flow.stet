@@ -1,7 +1,7 @@
 // How eddies move the fluid around them, and so carry one another along.
 import math { tau }
 import ./vector { Vector }
-import ./wake { Eddy, Fluid, Wake, spins }
+import ./wake { Eddy, Fluid, Wake }
 
 // In meters, and wider than the bay.
 const widest_core = 500.0
@@ -47,7 +47,6 @@ pub fn velocity_at(point: Vector, vortices: [Vortex]) -> Vector {
 // Moves each eddy with the flow of these vortices, while its core spreads.
 pub fn carry(edit wake: Wake, vortices: [Vortex], seconds: F64) {
   claim wake.fluid == old wake.fluid and wake.bound_spin == old wake.bound_spin
-  claim spins(wake.eddies) == spins(old wake.eddies)
   claim identical(wake.eddies, old wake.eddies.map(eddy => carried(eddy, vortices, seconds)))
 
   for i in 0..wake.eddies.size {

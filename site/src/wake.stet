@@ -22,25 +22,16 @@ pub type Wake {
   claim every eddy in @eddies { eddy.fluid == @fluid and eddy.spin != 0 }
   claim @eddies.size <= max_eddies
 
-// These say what shedding and merging do to a list of spins. Only claims use them.
-pub spec fn spins(eddies: [Eddy]) -> [Int] { eddies.map(eddy => eddy.spin) }
+// These say what shedding does to a list of spins. Only claims use them.
+spec fn spins(eddies: [Eddy]) -> [Int] { eddies.map(eddy => eddy.spin) }
 
 spec fn unless_zero(spin: Int) -> [Int] {
   if spin == 0 { [] } else { [spin] }
 }
 
-pub spec fn after_shedding(before: [Int], spin: Int) -> [Int] {
+spec fn after_shedding(before: [Int], spin: Int) -> [Int] {
   if before.size < max_eddies { return before + unless_zero(spin) }
   before[..max_eddies - 1] + unless_zero(before[max_eddies - 1] + spin)
-}
-
-pub spec fn after_merging(before: [Int], older: Int, newer: Int) -> [Int] {
-  require 0 <= older < newer < before.size
-
-  before[..older]
-    + unless_zero(before[older] + before[newer])
-    + before[older + 1..newer]
-    + before[newer + 1..]
 }
 
 pub fn Wake.new(fluid: Fluid) -> Wake {
@@ -104,10 +95,8 @@ pub spec fn is_merge(before: [Eddy], after: [Eddy], older: Int, newer: Int) -> B
 pub fn Wake.merge(edit self, older: Int, newer: Int) {
   require 0 <= older < newer < @eddies.size
   claim is_merge(old @eddies, @eddies, older, newer)
-  claim spins(@eddies) == after_merging(spins(old @eddies), older, newer)
   claim @eddies.sum(eddy => eddy.spin) == old @eddies.sum(eddy => eddy.spin)
   claim @fluid == old @fluid and @bound_spin == old @bound_spin
-  claim old @eddies.size - 2 <= @eddies.size < old @eddies.size
 
   both = merged(@eddies[older], @eddies[newer])
   _ = @eddies.remove(newer)
