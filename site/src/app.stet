@@ -1,18 +1,19 @@
 import widgets/dialog { ConfirmDialog }
-import widgets/toasts { ToastList }
+import widgets/toasts
 import ./boat { Boat }
 import ./chart { Chart }
 import ./commands { Buttons, run_shortcut }
 import ./dialogs { Help, Homecoming }
 import ./logbook { Logbook }
+import ./notices { Notices }
 import ./panel { Panel }
 import ./play
 import ./racing
 import ./scene { Scene }
 import ./scoreboard { Scoreboard }
 import ./stage { Stage }
+import ./title { Title }
 import ./wake { Wake }
-import ./wording { bearing_text, errand_text }
 
 // Eddies change only in the boat's step, whose claim says how.
 claim never uses Wake.shed except [Boat.step]
@@ -43,13 +44,7 @@ view Page() {
     on.keyup={play.release_key(event)}
   >
     <Stage/>
-    <header>
-      <h1>"Rocking a Becalmed Boat"</h1>
-      <p class="hint">
-        "There's no wind, so make your own. Drag the sail or the rudder to and fro."
-      </p>
-      <Errand/>
-    </header>
+    <Title/>
     <div class="corner">
       <Chart/>
       <Scoreboard/>
@@ -60,15 +55,6 @@ view Page() {
     if play.open_dialog == :homecoming { <Homecoming/> }
     if play.open_dialog == :help { <Help/> }
     <ConfirmDialog/>
-    <ToastList/>
+    <Notices/>
   </main>
-}
-
-view Errand() {
-  <p class="errand">
-    <strong role="status">{errand_text(play.scene.voyage)}</strong>
-    if not play.scene.voyage.is_home {
-      ", {bearing_text(play.scene.boat.hull.to_boat(play.scene.voyage.goal()))}."
-    }
-  </p>
 }

@@ -115,7 +115,7 @@ test "at 710 by 700, the chart and the rudder's panel are in the window" {
   expect_everything_fits(open_bay(), 710, 700)
 }
 
-// The style sheet changes the layout between each of these and the next pixel.
+// style.css changes the layout between each of these and the next pixel.
 const breakpoints = [479, 736]
 
 test "from 320 by 420 or 480 by 320 up, everything is in the window, and nothing overlaps" {

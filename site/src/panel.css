@@ -20,6 +20,7 @@
 .ledger dt { color: var(--faint); font-size: 0.72rem; white-space: nowrap }
 .ledger dd { margin: 0; font-size: 1rem; font-variant-numeric: tabular-nums }
 
+/* Compact. */
 @container window (width <= 46rem) or (height <= 32.5rem) {
   .panel { padding: 0.45rem 0.55rem; font-size: 0.72rem; gap: 0.15rem }
   .heading kbd { display: none }

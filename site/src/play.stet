@@ -45,7 +45,7 @@ pub fn advance(seconds: F64) {
 }
 
 // Only a toast with a button goes when its caller is stopped. So the notice has a blank one, which
-// the style sheet hides.
+// notices.css hides.
 pub action announce(text: Str) {
   restart if running
 

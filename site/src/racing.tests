@@ -10,7 +10,7 @@ with test_tabs
 
 fn verdict_shown(tab: BrowserTab) -> Text { tab.texts(css(".verdict"))[0] }
 
-// The style sheet makes these words bold and gold.
+// dialogs.css makes these words bold and gold.
 fn cheers(tab: BrowserTab) -> List<Text> { tab.texts(css(".verdict strong")) }
 
 fn rows(tab: BrowserTab) -> List<Text> { tab.texts(css("dialog tbody tr")) }
