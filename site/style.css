@@ -97,8 +97,8 @@ main > header { grid-area: title }
 /*
 Scrolling. The bay never fills the window, since a finger can't scroll there.
 
-The layouts above fit in 20 by 26.25 rems, or 30 by 20. But four-digit figures touch where two panels
-share less than 22.5, so that's the width that's tested here.
+The layouts above fit in 20 by 26.25 rems, or 30 by 20. But four-digit figures touch where two
+panels share less than 22.5, so that's the width that's tested here.
 
 A query can't ask for the font's size, so the first condition works it out. At 16 pixels or less,
 1rem - 16px is at most 0, and no window is narrower than that. At 17 pixels or more, multiplying by

@@ -1,6 +1,8 @@
 import test_tabs { css, open_blank_tab, wait }
 import ./helpers/errand { is_home, steer_until }
-import ./helpers/tabs { clock, is_stirred, ledger, open_bay, open_calm_bay, tenths_in }
+import ./helpers/tabs {
+  clock, has_ghost, is_stirred, ledger, open_against, open_bay, open_calm_bay, tenths_in,
+}
 
 with test_tabs
 
@@ -122,4 +124,23 @@ test "someone who steers by the page's directions fetches everything and gets ho
   expect not is_home(tab) and clock(tab) == tenths_in(time)
   tab.click("Start over")
   expect tab.count(css(".chart circle")) == 3
+}
+
+test "the first voyage in README.md goes as it says" {
+  set_time_limit(300s)
+  tab = open_against(none)
+  expect tab.texts(css(".errand")) == ["Fetch your hat, 8 m to starboard."]
+  tab.type("Rudder aim", "15")
+  wait(2s)
+  tab.click("Keep waggling")
+  wait(12s)
+  expect tab.is_visible("15° starboard") and tab.is_visible("Fetch your hat")
+  wait(3s)
+  expect tab.has_text(css(".toast"), "Your hat is back on, and dripping.")
+  expect tab.is_visible("Fetch the bottle")
+  tab.type("Rudder tempo", "150")
+  _ = steer_until([tab], () => is_home(tab), rudder_degrees: 40)
+  expect tab.is_visible("New best!")
+  tab.click("Sail again")
+  expect has_ghost(tab)
 }

@@ -15,6 +15,7 @@ pub fn steer_until(
   is_done: fn() -> Bool,
   within: Duration = 70s,
   look_every: Duration = 1s,
+  rudder_degrees: Int = 25,
 ) -> Sightings {
   var seen = Sightings {}
   while not is_done() {
@@ -22,7 +23,7 @@ pub fn steer_until(
     errand = (Text(errand_shown(tabs[0]).cut(',').0), adrift(tabs[0]))
     if not seen.errands.has(errand) { seen.errands.push(errand) }
     if seen.time.ms() % 1000 == 0 {
-      for tab in tabs { aim_rudder(tab) }
+      for tab in tabs { aim_rudder(tab, rudder_degrees) }
     }
 
     wait(look_every)
@@ -39,10 +40,10 @@ fn errand_shown(tab: BrowserTab) -> Text { tab.texts(css(".errand"))[0] }
 
 fn adrift(tab: BrowserTab) -> Int { tab.count(css(".chart circle")) }
 
-fn aim_rudder(tab: BrowserTab) {
+fn aim_rudder(tab: BrowserTab, degrees: Int) {
   errand = errand_shown(tab)
-  aim = if errand.contains("ahead") { 0 } else if errand.contains("port") { -25 } else { 25 }
-  tab.type("Rudder aim", "{aim}")
+  side = if errand.contains("ahead") { 0 } else if errand.contains("port") { -1 } else { 1 }
+  tab.type("Rudder aim", "{side * degrees}")
 }
 
 pub fn is_home(tab: BrowserTab) -> Bool { tab.is_visible("Keep drifting") }
